@@ -5,3 +5,21 @@ import ./election { Election }
 pub const election_json: Str = embed "../demo/election.json"
 
 pub fn veldmark() -> Election { election.parse(election_json) }
+
+// A sheet that adds up, with 100 ballots issued and one spoiled. It's a tally at revision 1, and a
+// recount after that.
+pub fn sheet(station: Str, revision: Int, ash: Int, birch: Int) -> Text {
+  kind = if revision == 1 { "tally" } else { "recount" }
+  """
+    \{"kind": "{kind}", "station": "{station}", "revision": {revision}, "signed_by": "R. Vale",
+     "ballots_issued": 100, "ballots_cast": {ash + birch + 1}, "spoiled": 1,
+     "votes": \{"Ash": {ash}, "Birch": {birch}\}\}
+    """
+}
+
+pub fn annulment(station: Str, revision: Int) -> Text {
+  """
+    \{"kind": "annulment", "station": "{station}", "revision": {revision}, "signed_by": "R. Vale",
+     "reason": "broken seal"\}
+    """
+}

@@ -49,6 +49,7 @@ pub type Problem =
   | missing_candidate(Text)
   | more_votes_than_ballots(votes: Int, ballots_issued: Int)
   | wrong_total(votes: Int, ballots_cast: Int)
+  | disputed(station: Text, revision: Int)
 
 pub Problem is Shown {
   fn text(self) -> Text {
@@ -61,6 +62,8 @@ pub Problem is Shown {
       :more_votes_than_ballots(votes, issued) =>
         "it has {votes} votes but only {issued} ballots were issued"
       :wrong_total(votes, cast) => "its votes add up to {votes} but it says that {cast} were cast"
+      :disputed(station, revision) =>
+        "another sheet gives a different revision {revision} of {station}"
     }
   }
 }

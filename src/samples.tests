@@ -1,5 +1,6 @@
 // A small election, for the tests to share.
 import ./election { Election }
+import ./sheets { Return }
 
 // Coast has the districts Harbor (H1, H2) and Dunes (D1). Uplands has Moor (M1).
 pub const election_json: Str = embed "../demo/election.json"
@@ -22,4 +23,10 @@ pub fn annulment(station: Str, revision: Int) -> Text {
     \{"kind": "annulment", "station": "{station}", "revision": {revision}, "signed_by": "R. Vale",
      "reason": "broken seal"\}
     """
+}
+
+// The return on each of these valid sheets, by its station.
+pub fn returns_of(valid: [Text]) -> Map<Text, Return> {
+  checked = valid.map(contents => sheets.check_sheet(veldmark(), contents))
+  Map.of(checked, one => (one.station, one.value))
 }

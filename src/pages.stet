@@ -1,0 +1,142 @@
+// Lays an edition out as JSON pages. The front page links to the regions, and they link to their
+// districts. A link holds its page's hash, so one link fixes every figure beneath it.
+import codec
+import json { Json }
+import sha256
+import ./election { Plan }
+import ./ledger { Correction, EditionNumber, Ledger }
+import ./totals { DistrictResult, Figure, NationResult, RegionResult, StationResult, Totals }
+
+pub type Digest = Text where it.size == 64 and it.bytes.all(c => c is '0'..='9' | 'a'..='f')
+
+// `edition` is the one that the page was uploaded for. Later editions share it until it changes.
+pub data Link { edition: EditionNumber, sha256: Digest }
+
+// A line on a page, for a region or a district beneath it.
+pub data Row { name: Text, totals: Totals, page: Link }
+
+pub data FrontPage {
+  name: Text,
+  election_sha256: Digest,
+  totals: Totals,
+  regions: List<Row>,
+  corrections: Link,
+}
+
+pub data RegionPage { name: Text, totals: Totals, districts: List<Row> }
+pub data DistrictPage { name: Text, totals: Totals, stations: List<StationResult> }
+pub data CorrectionsPage { corrections: List<Correction> }
+
+pub Link is Json { is_saved = true }
+pub FrontPage is Json { is_saved = true }
+pub RegionPage is Json { is_saved = true }
+pub DistrictPage is Json { is_saved = true }
+pub CorrectionsPage is Json { is_saved = true }
+
+pub fn digest(contents: [u8]) -> Digest { codec.hex(sha256.sha256(contents)) }
+
+// The spacing of the election file doesn't affect this.
+pub fn election_digest(plan: Plan) -> Digest { digest(json.encode(plan)) }
+
+// ## The text of each page
+// The claims are about what a reader gets by parsing that text.
+
+spec fn is_sum_of_rows(total: Totals, rows: [Row]) -> Bool {
+  every figure: Figure {
+    totals.shown(total, figure) == rows.sum(row => totals.shown(row.totals, figure))
+  }
+}
+
+fn district_text(district: DistrictResult) -> Text {
+  claim json.try_decode<DistrictPage>(result) is some(page) and every figure: Figure {
+    totals.shown(page.totals, figure) == page.stations.sum(station => totals.share(station, figure))
+  }
+
+  json.encode(DistrictPage {
+    name: district.name,
+    totals: district.totals,
+    stations: district.stations,
+  })
+}
+
+fn region_text(region: RegionResult, links: [Link]) -> Text {
+  require links.size == region.districts.size
+  claim json.try_decode<RegionPage>(result) is some(page)
+    and is_sum_of_rows(page.totals, page.districts)
+
+  var districts = List<Row>()
+  for at, district in region.districts {
+    invariant every figure: Figure {
+      districts.sum(row => totals.shown(row.totals, figure))
+        == region.districts[..at].sum(done => totals.district_sum(done, figure))
+    }
+
+    districts.push(Row { name: district.name, totals: district.totals, page: links[at] })
+  }
+
+  json.encode(RegionPage { name: region.name, totals: region.totals, districts })
+}
+
+fn front_text(plan: Plan, nation: NationResult, links: [Link], corrections: Link) -> Text {
+  require links.size == nation.regions.size
+  claim json.try_decode<FrontPage>(result) is some(page)
+    and is_sum_of_rows(page.totals, page.regions)
+
+  var regions = List<Row>()
+  for at, region in nation.regions {
+    invariant every figure: Figure {
+      regions.sum(row => totals.shown(row.totals, figure))
+        == nation.regions[..at].sum(done => totals.region_sum(done, figure))
+    }
+
+    regions.push(Row { name: region.name, totals: region.totals, page: links[at] })
+  }
+
+  election_sha256 = election_digest(plan)
+  json.encode(FrontPage {
+    name: plan.name,
+    election_sha256,
+    totals: nation.totals,
+    regions,
+    corrections,
+  })
+}
+
+// ## An edition
+
+// A page is named by its hash, so no upload, however late, can change what's at an address.
+pub type Page { pub readonly link: Link, pub readonly text: Text }
+  claim @link.sha256 == digest(@text)
+
+// `new_pages` is empty if the public has all of this already, and otherwise ends with the front
+// page.
+pub data Edition { front: Link, new_pages: List<Page> }
+
+type Layout { number: EditionNumber, placed: Map<Digest, Link>, new_pages: List<Page> = [] }
+
+fn Layout.place(edit self, take text: Text) -> Link {
+  hash = digest(text)
+  if @placed.get(hash) is some(unchanged) { return unchanged }
+
+  link = Link { edition: @number, sha256: hash }
+  @placed[hash] = link
+  @new_pages.push(Page { link, text })
+  link
+}
+
+// `public` has a link to each page of the edition that this one follows.
+pub fn lay_out(plan: Plan, record: Ledger, number: EditionNumber, public: [Link]) -> Edition {
+  var layout = Layout { number, placed: Map.of(public, link => (link.sha256, link)) }
+  nation = totals.add_up(plan, record.returns)
+
+  var region_links = List<Link>()
+  for region in nation.regions {
+    var district_links = List<Link>()
+    for district in region.districts { district_links.push(layout.place(district_text(district))) }
+    region_links.push(layout.place(region_text(region, district_links)))
+  }
+
+  log = layout.place(json.encode(CorrectionsPage { corrections: record.corrections }))
+  front = layout.place(front_text(plan, nation, region_links, log))
+  Edition { front, new_pages: layout.new_pages }
+}

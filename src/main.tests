@@ -1,25 +1,150 @@
-// These tests run the real main on a simulated machine.
-import server/scenarios { CommandResult, run_command, write_file }
-import ./samples { election_json }
+// These tests run the real main on a simulated machine, against the server in fake_site.tests.
+import server/scenarios {
+  Behavior, CommandResult, Peers, checkpoint, peer_address, remove_file, run_command, set_peer,
+  set_peer_behavior, write_file,
+}
+import ./fake_site { FakeSite }
+import ./samples { annulment, election_json, sheet }
 
 with scenarios
+with Peers = FakeSite()
 
+// The night begins with one tally in sheets/.
 fn at_the_center(story: fn()) {
-  scenarios.run(main, autostart: false, files: [("election.json", election_json)], story)
+  settings: [Str] = ["RESULTS_URL={peer_address("results")}", "RESULTS_TOKEN=test-token"]
+  tally = sheet("H1", 1, 40, 30)
+  scenarios.run(
+    main,
+    autostart: false,
+    settings: settings,
+    files: [("election.json", election_json), ("sheets/h1", tally)],
+    story,
+  )
 }
+
+fn run_tool() -> CommandResult { run_command("election.json sheets") }
+
+// ## A good night
+
+test "tallies, recounts and annulments are published as they arrive" {
+  at_the_center(() => {
+    expect run_tool() == CommandResult { stdout: "Published edition 1, with 7 new pages.\n" }
+    expect Peers.results() == ["H1 tally 1: 40-30"]
+
+    write_file("sheets/m1", sheet("M1", 1, 5, 60))
+    expect run_tool().stdout == "Published edition 2, with 3 new pages.\n"
+
+    write_file("sheets/h1-recount", sheet("H1", 2, 39, 31))
+    write_file("sheets/m1-annulled", annulment("M1", 2))
+    expect run_tool().stdout == "Published edition 3, with 6 new pages.\n"
+    expect Peers.results() == ["H1 recount 2: 39-31", "M1 annulment 2"]
+    expect Peers.log() == ["#1 in edition 3: H1 1 to 2", "#2 in edition 3: M1 1 to 2"]
+  })
+}
+
+test "only the changed pages are sent, and nothing is sent if there's no news" {
+  at_the_center(() => {
+    _ = run_tool()
+    write_file("sheets/d1", sheet("D1", 1, 5, 60))
+    _ = run_tool()
+    expect Peers.files.keys().count(path => path.starts_with("editions/2/")) == 3
+
+    since = checkpoint()
+    expect run_tool() == CommandResult { stdout: "Edition 2 is up to date.\n" }
+    expect since.outgoing_calls("PUT").is_empty()
+  })
+}
+
+test "removing a sheet doesn't bring back the one before it" {
+  at_the_center(() => {
+    write_file("sheets/h1-recount", sheet("H1", 2, 39, 31))
+    _ = run_tool()
+    remove_file("sheets/h1-recount")
+    write_file("sheets/d1", sheet("D1", 1, 5, 60))
+    _ = run_tool()
+    expect Peers.results() == ["H1 recount 2: 39-31", "D1 tally 1: 5-60"]
+  })
+}
+
+// ## Bad input
 
 test "an election file that's missing or wrong is refused" {
   at_the_center(() => {
-    expect run_command("election.json") == CommandResult {}
-    expect run_command("absent.json") == CommandResult {
+    expect run_command("absent.json sheets") == CommandResult {
       exit_code: 2,
       stderr: "publish-results: \"absent.json\": no such file or folder\n",
     }
 
     write_file("election.json", election_json.replace("M1", "H1"))
-    expect run_command("election.json") == CommandResult {
+    expect run_tool() == CommandResult {
       exit_code: 2,
       stderr: "publish-results: the election file is wrong: the station H1 is listed twice\n",
     }
+  })
+}
+
+test "a missing folder isn't taken for an empty one" {
+  at_the_center(() => {
+    expect run_command("election.json absent").exit_code == 2 and Peers.edition == 0
+  })
+}
+
+test "the election can't change once it's public, apart from its spacing" {
+  at_the_center(() => {
+    _ = run_tool()
+    write_file("election.json", election_json.replace("\n", "\n\n"))
+    expect run_tool().exit_code == 0
+
+    write_file("election.json", election_json.replace("M1", "M9"))
+    expect run_tool() == CommandResult {
+      exit_code: 2,
+      stderr: "publish-results: the election file isn't the one that's public as "
+        + "Presidency of Veldmark\n",
+    }
+  })
+}
+
+// ## A bad server
+
+test "the pointer stays where it is if a page can't be uploaded" {
+  at_the_center(() => {
+    set_peer_behavior("results", Behavior { path: "/editions", response: :status(507) })
+    run = run_tool()
+    expect run.exit_code == 3 and run.stderr.contains("can't upload a page of edition 1")
+    expect Peers.edition == 0
+  })
+}
+
+test "nothing is switched on a server that ignores conditions" {
+  at_the_center(() => {
+    editions = each(0, 1)
+    if editions == 1 { _ = run_tool() }
+
+    Peers.obeys_conditions = false
+    write_file("sheets/d1", sheet("D1", 1, 5, 60))
+    run = run_tool()
+    expect run.exit_code == 3 and run.stderr.contains("the server ignores if-")
+    expect Peers.edition == editions
+  })
+}
+
+test "nothing is built on a public page that's been altered or lost" {
+  at_the_center(() => {
+    _ = run_tool()
+    path = Peers.files.keys().filter(key => key.starts_with("editions/"))[each(0..7)]
+    if each(true, false) { Peers.files[path] = "\{\}" } else { _ = Peers.files.swap_remove(path) }
+
+    write_file("sheets/d1", sheet("D1", 1, 5, 60))
+    run = run_tool()
+    expect run.exit_code == 3 and run.stderr.contains("can't read the page") and Peers.edition == 1
+  })
+}
+
+test "the token is never shown" {
+  at_the_center(() => {
+    set_peer("results", :status(401))
+    run = run_tool()
+    expect run.exit_code == 3 and run.stderr.contains("401")
+    expect not run.stderr.contains("test-token")
   })
 }

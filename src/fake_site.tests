@@ -1,0 +1,164 @@
+// A results server for the tests. Whenever its pointer moves, it reads the whole edition as the
+// public would, and checks the rules in NOTES.md. It uses none of the program's code or types.
+import json { Json }
+import server/scenarios { FakeResponse, PeerRequest, Peers }
+
+// ## The pages, as a reader sees them
+
+data Link { edition: Int, sha256: Text }
+data Count { ballots_issued: Int, spoiled: Int, votes: Map<Text, Int> }
+data Return { revision: Int, kind: Text, count: Count? = none }
+data Station { id: Text, latest: Return? = none }
+data Correction { number: Int, edition: Int, station: Text, was: Return, now: Return }
+data Row { totals: Totals, page: Link }
+
+data Totals {
+  stations: Int,
+  counted: Int,
+  annulled: Int,
+  ballots_issued: Int,
+  spoiled: Int,
+  votes: Map<Text, Int>,
+}
+
+data Front { totals: Totals, regions: List<Row>, corrections: Link }
+data Region { totals: Totals, districts: List<Row> }
+data District { totals: Totals, stations: List<Station> }
+data Log { corrections: List<Correction> }
+
+Link is Json
+Front is Json
+Region is Json
+District is Json
+Log is Json
+
+fn sum_of(stations: [Station]) -> Totals {
+  counts = stations.filter_map(station => (try station.latest).count)
+  Totals {
+    stations: stations.size,
+    counted: counts.size,
+    annulled: stations.count(station => station.latest?.kind == "annulment"),
+    ballots_issued: counts.sum(count => count.ballots_issued),
+    spoiled: counts.sum(count => count.spoiled),
+    votes: Map.of_pairs([("Ash", votes_for("Ash", counts)), ("Birch", votes_for("Birch", counts))]),
+  }
+}
+
+fn votes_for(candidate: Str, counts: [Count]) -> Int {
+  counts.sum(count => count.votes.get(candidate) else panic("a count lacks {candidate}"))
+}
+
+// ## The server
+
+pub shared type FakeSite {
+  pub files: Map<Text, Text> = Map(),
+  pub obeys_conditions: Bool = true,
+  pub edition: Int = 0,
+  stations: List<Station> = [],
+  corrections: List<Correction> = [],
+}
+
+pub fn FakeSite.new() -> FakeSite { FakeSite {} }
+
+pub FakeSite is Peers {
+  fn respond(edit self, request: PeerRequest) -> FakeResponse {
+    if request.header("authorization") != "Bearer test-token" {
+      return FakeResponse { status: 401 }
+    }
+
+    path = request.route[1..].join("/")
+    etag = if path == "current.json" { "\"{@edition}\"" } else { `"page"` }
+    if request.route[0] == "GET" {
+      body = @files.get(path) else return FakeResponse { status: 404 }
+      return FakeResponse { headers: [("etag", etag)], body }
+    }
+
+    expect request.route[0] == "PUT"
+    is_unmet = (request.header("if-none-match") == "*" and @files.has(path))
+      or (request.header("if-match") is some(wanted) and (wanted != etag or not @files.has(path)))
+    if is_unmet and @obeys_conditions { return FakeResponse { status: 412 } }
+
+    if path == "current.json" {
+      @audit(json.decode<Link>(request.body) catch e { panic("{e}") })
+    } else if @files.get(path) is some(earlier) {
+      expect earlier == request.body  // A page never changes.
+    }
+
+    @files[path] = request.body
+    FakeResponse { status: 204 }
+  }
+}
+
+fn FakeSite.page<T: Json + Owned>(self, link: Link) -> T {
+  text = @files.get("editions/{link.edition}/{link.sha256}.json")
+    else panic("the public can see part of an edition")
+  json.decode<T>(text) catch e { panic("{e}") }
+}
+
+fn FakeSite.stations_under(self, front: Front) -> List<Station> {
+  var nation = List<Station>()
+  for region_row in front.regions {
+    region = @page<Region>(region_row.page)
+    var beneath = List<Station>()
+    for row in region.districts {
+      district = @page<District>(row.page)
+      expect district.totals == sum_of(district.stations) and row.totals == district.totals
+      beneath.append(district.stations)
+    }
+
+    expect region.totals == sum_of(beneath) and region_row.totals == region.totals
+    nation.append(beneath)
+  }
+
+  expect front.totals == sum_of(nation)
+  nation
+}
+
+fn FakeSite.audit(edit self, pointer: Link) {
+  expect pointer.edition == @edition + 1
+  front = @page<Front>(pointer)
+  stations = @stations_under(front)
+  expect stations.map(station => station.id) == ["H1", "H2", "D1", "M1"]
+  for count in stations.filter_map(station => (try station.latest).count) {
+    expect count.votes.values().sum() <= count.ballots_issued
+  }
+
+  // The log keeps what it had, and gains one entry for each published result that has changed.
+  log = @page<Log>(front.corrections).corrections
+  expect log.first_items(@corrections.size) == @corrections
+  for at, entry in log { expect entry.number == at + 1 }
+
+  var changes = Set<Text>()
+  for at, before in @stations {
+    was = before.latest else continue
+    now = stations[at].latest else panic("a result has been withdrawn")
+    if now == was { continue }
+
+    expect now.revision > was.revision
+    changes.add("{pointer.edition} {before.id} {was} {now}")
+  }
+
+  added = log[@corrections.size..].map(c => "{c.edition} {c.station} {c.was} {c.now}")
+  expect added.size == changes.size and Set.of(added) == changes
+
+  @edition = pointer.edition
+  @stations = stations
+  @corrections = log
+}
+
+// What the public sees of each station that has a result, as in "H1 recount 2: 40-30".
+pub fn FakeSite.results(self) -> List<Text> {
+  @stations.filter_map(station => {
+    latest = try station.latest
+    heading = "{station.id} {latest.kind} {latest.revision}"
+    count = latest.count else return some(heading)
+    some("{heading}: {votes_for("Ash", [count])}-{votes_for("Birch", [count])}")
+  })
+}
+
+// The public corrections log, as in "#1 in edition 2: H1 1 to 2".
+pub fn FakeSite.log(self) -> List<Text> {
+  @corrections.map(c => {
+    "#{c.number} in edition {c.edition}: {c.station} {c.was.revision} to {c.now.revision}"
+  })
+}

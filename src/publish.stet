@@ -1,0 +1,86 @@
+// Brings the public up to date. A run keeps nothing for the next one: it reads the public edition
+// back from the server and builds on that, so it can be stopped at any point and run again.
+import json
+import tasks
+import ./election { Plan }
+import ./ledger { EditionNumber, Ledger }
+import ./pages { CorrectionsPage, DistrictPage, Edition, FrontPage, Link, Page, RegionPage }
+import ./sheets { Return }
+import ./site { Pointer, Site, Trouble }
+
+const calls_at_once = 8
+
+// The election file isn't the one that the public edition was made from.
+pub data OtherElection { name: Text }
+
+// What an edition says, and a link to each of its pages.
+data Public { record: Ledger, links: List<Link> }
+
+fn read_back(server: Site, plan: Plan, pointer: Pointer?) -> Public {
+  seen = pointer else return Public { record: Ledger.empty(), links: [] }
+  front = server.read_page<FrontPage>(seen.front)
+  if front.election_sha256 != pages.election_digest(plan) {
+    fail OtherElection { name: front.name }
+  }
+
+  region_links = front.regions.map(row => row.page)
+  regions = read_pages<RegionPage>(server, region_links)
+  district_links = regions.flat_map(region => region.districts.map(row => row.page))
+
+  var by_station = Map<Text, Return>()
+  for district in read_pages<DistrictPage>(server, district_links) {
+    for station in district.stations {
+      if station.latest is some(latest) { by_station[station.id] = latest }
+    }
+  }
+
+  log = server.read_page<CorrectionsPage>(front.corrections)
+  record = Ledger.restore(by_station, log.corrections)
+    else fail Trouble { message: "the public corrections log isn't numbered in order" }
+  Public { record, links: region_links + district_links + [front.corrections, seen.front] }
+}
+
+fn read_pages<T: json.Json + Owned>(server: Site, links: [Link]) -> List<T> {
+  tasks.map(links, max_tasks: calls_at_once, link => server.read_page<T>(link))
+}
+
+fn number_after(base: Pointer?) -> EditionNumber {
+  seen = base else return 1
+  seen.front.edition.checked_add(1) else fail Trouble { message: "there's no next edition number" }
+}
+
+fn upload_all(server: Site, new_pages: [Page]) {
+  claim if succeeds {
+    every page in new_pages {
+      any Site.upload(_, sent) returned _ { sent == page }
+    }
+  }
+
+  _ = tasks.map(new_pages, max_tasks: calls_at_once, page => server.upload(page))
+}
+
+fn release(server: Site, base: Pointer?, edition: Edition) {
+  proved require if base is some(seen) { edition.front.edition > seen.front.edition }
+  claim before Site.switch(_, _, front) {
+    front == edition.front and upload_all(_, edition.new_pages) returned _
+  }
+
+  upload_all(server, edition.new_pages)
+  server.test_conditions(edition.new_pages.last() else panic("an edition has a front page"), base)
+  server.switch(base, edition.front)
+}
+
+// The edition that's public, what it says, and how many pages it took to make it so.
+pub data Outcome { edition: EditionNumber, record: Ledger, uploaded: Int }
+
+pub fn publish(server: Site, plan: Plan, newest: Map<Text, Return>) -> Outcome {
+  base = server.read_pointer()
+  number = number_after(base)
+  Public { record: earlier, links } = read_back(server, plan, base)
+  var record = earlier
+  for station, offered in newest { record.enter(station, offered, number) }
+
+  edition = pages.lay_out(plan, record, number, links)
+  if edition.front.edition == number { release(server, base, edition) }
+  Outcome { edition: edition.front.edition, record, uploaded: edition.new_pages.size }
+}

@@ -53,7 +53,10 @@ fn votes_for(candidate: Str, counts: [Count]) -> Int {
 pub shared type FakeSite {
   pub files: Map<Text, Text> = Map(),
   pub obeys_conditions: Bool = true,
+  pub is_delaying_switches: Bool = false,
+  pub switch_replies_to_drop: Int = 0,
   pub edition: Int = 0,
+  delayed: List<PeerRequest> = [],
   stations: List<Station> = [],
   corrections: List<Correction> = [],
 }
@@ -62,31 +65,49 @@ pub fn FakeSite.new() -> FakeSite { FakeSite {} }
 
 pub FakeSite is Peers {
   fn respond(edit self, request: PeerRequest) -> FakeResponse {
-    if request.header("authorization") != "Bearer test-token" {
-      return FakeResponse { status: 401 }
+    if request.route != ["PUT", "current.json"] { return @serve(request) }
+    if @is_delaying_switches {
+      @delayed.push(request)
+      return FakeResponse { status: 504 }
     }
 
-    path = request.route[1..].join("/")
-    etag = if path == "current.json" { "\"{@edition}\"" } else { `"page"` }
-    if request.route[0] == "GET" {
-      body = @files.get(path) else return FakeResponse { status: 404 }
-      return FakeResponse { headers: [("etag", etag)], body }
-    }
+    response = @serve(request)
+    if @switch_replies_to_drop == 0 { return response }
 
-    expect request.route[0] == "PUT"
-    is_unmet = (request.header("if-none-match") == "*" and @files.has(path))
-      or (request.header("if-match") is some(wanted) and (wanted != etag or not @files.has(path)))
-    if is_unmet and @obeys_conditions { return FakeResponse { status: 412 } }
-
-    if path == "current.json" {
-      @audit(json.decode<Link>(request.body) catch e { panic("{e}") })
-    } else if @files.get(path) is some(earlier) {
-      expect earlier == request.body  // A page never changes.
-    }
-
-    @files[path] = request.body
-    FakeResponse { status: 204 }
+    @switch_replies_to_drop -= 1
+    FakeResponse { status: 0 }
   }
+}
+
+// Carries out the switches that were held up on their way, and returns the status of each.
+pub fn FakeSite.deliver_delayed(edit self) -> List<Int> {
+  delayed = replace(edit @delayed, [])
+  delayed.map(request => @serve(request).status)
+}
+
+fn FakeSite.serve(edit self, request: PeerRequest) -> FakeResponse {
+  if request.header("authorization") != "Bearer test-token" { return FakeResponse { status: 401 } }
+
+  path = request.route[1..].join("/")
+  etag = if path == "current.json" { "\"{@edition}\"" } else { `"page"` }
+  if request.route[0] == "GET" {
+    body = @files.get(path) else return FakeResponse { status: 404 }
+    return FakeResponse { headers: [("etag", etag)], body }
+  }
+
+  expect request.route[0] == "PUT"
+  is_unmet = (request.header("if-none-match") == "*" and @files.has(path))
+    or (request.header("if-match") is some(wanted) and (wanted != etag or not @files.has(path)))
+  if is_unmet and @obeys_conditions { return FakeResponse { status: 412 } }
+
+  if path == "current.json" {
+    @audit(json.decode<Link>(request.body) catch e { panic("{e}") })
+  } else if @files.get(path) is some(earlier) {
+    expect earlier == request.body  // A page never changes.
+  }
+
+  @files[path] = request.body
+  FakeResponse { status: 204 }
 }
 
 fn FakeSite.page<T: Json + Owned>(self, link: Link) -> T {

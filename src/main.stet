@@ -60,7 +60,10 @@ fn run(options: Options) -> u8 {
   }
 
   Console.print(summary(send(server, chosen, arrived)))
-  0
+  if arrived.held.is_empty() { return 0 }
+
+  Console.print("Held {arrived.held.size.with_noun("sheet", "sheets")} for inspection.")
+  1
 }
 
 fn report(exit_code: u8, message: Str) -> u8 {

@@ -1,7 +1,8 @@
 // These tests run the real main on a simulated machine, against the server in fake_site.tests.
+import tasks
 import server/scenarios {
   Behavior, CommandResult, Peers, checkpoint, peer_address, remove_file, run_command, set_peer,
-  set_peer_behavior, write_file,
+  set_peer_behavior, wait, write_file,
 }
 import ./fake_site { FakeSite }
 import ./samples { annulment, election_json, sheet }
@@ -146,5 +147,82 @@ test "the token is never shown" {
     run = run_tool()
     expect run.exit_code == 3 and run.stderr.contains("401")
     expect not run.stderr.contains("test-token")
+  })
+}
+
+// ## Lost replies, late calls and rival runs
+
+test "a switch whose reply is lost is confirmed from the pointer" {
+  at_the_center(() => {
+    Peers.switch_replies_to_drop = 1
+    expect run_tool() == CommandResult { stdout: "Published edition 1, with 7 new pages.\n" }
+  })
+}
+
+test "a switch that arrives after later editions does nothing" {
+  at_the_center(() => {
+    if each(true, false) { _ = run_tool() }
+
+    Peers.is_delaying_switches = true
+    write_file("sheets/h1-recount", sheet("H1", 2, 39, 31))
+    run = run_tool()
+    expect run.exit_code == 3 and run.stderr.contains("can't confirm the switch to edition")
+
+    Peers.is_delaying_switches = false
+    for revision in [3, 4] {
+      write_file("sheets/h1-recount", sheet("H1", revision, 38, 32))
+      expect run_tool().exit_code == 0
+    }
+
+    expect Set.of(Peers.deliver_delayed()) == Set.of([412])
+    expect Peers.results() == ["H1 recount 4: 38-32"]
+  })
+}
+
+test "two desks can publish at once, and neither loses the other's sheets" {
+  at_the_center(() => {
+    if each(true, false) { _ = run_tool() }
+
+    write_file("desk0/h1", sheet("H1", 3, 38, 32))
+    write_file("desk0/d1", sheet("D1", 1, 5, 60))
+    write_file("desk1/h1", sheet("H1", 2, 39, 31))
+    write_file("desk1/m1", sheet("M1", 1, 7, 8))
+    runs = simulate(only: [], () => {
+      tasks.map_index(2, desk => run_command("election.json desk{desk}"))
+    })
+
+    expect runs.all(run => run.exit_code == 0)
+    expect Peers.results() == ["H1 recount 3: 38-32", "D1 tally 1: 5-60", "M1 tally 1: 7-8"]
+  })
+}
+
+test "whatever fails, the next run publishes each correction once" {
+  at_the_center(() => {
+    _ = run_tool()
+    write_file("sheets/h1-recount", sheet("H1", 2, 39, 31))
+    run = simulate(() => run_tool())
+    if run.exit_code == 0 { expect Peers.results() == ["H1 recount 2: 39-31"] }
+
+    write_file("sheets/d1", sheet("D1", 1, 5, 60))
+    expect run_tool().exit_code == 0
+    expect Peers.results() == ["H1 recount 2: 39-31", "D1 tally 1: 5-60"]
+    expect Peers.log() == ["#1 in edition 2: H1 1 to 2"]
+  })
+}
+
+test "a flaky server's late work never undoes a later run" {
+  at_the_center(() => {
+    set_peer("results", :flaky(30))
+    simulate(only: [], () => {
+      for revision in 2..=4 {
+        write_file("sheets/h1-recount", sheet("H1", revision, revision, 31))
+        _ = run_tool()
+      }
+    })
+
+    set_peer("results", :ok)
+    expect run_tool().exit_code == 0
+    wait(1m)
+    expect Peers.results() == ["H1 recount 4: 4-31"]
   })
 }

@@ -73,14 +73,33 @@ fn release(server: Site, base: Pointer?, edition: Edition) {
 // The edition that's public, what it says, and how many pages it took to make it so.
 pub data Outcome { edition: EditionNumber, record: Ledger, uploaded: Int }
 
-pub fn publish(server: Site, plan: Plan, newest: Map<Text, Return>) -> Outcome {
-  base = server.read_pointer()
-  number = number_after(base)
-  Public { record: earlier, links } = read_back(server, plan, base)
-  var record = earlier
-  for station, offered in newest { record.enter(station, offered, number) }
+fn edition_of(pointer: Pointer?) -> Int { pointer?.front.edition else 0 }
 
-  edition = pages.lay_out(plan, record, number, links)
-  if edition.front.edition == number { release(server, base, edition) }
-  Outcome { edition: edition.front.edition, record, uploaded: edition.new_pages.size }
+pub fn publish(server: Site, plan: Plan, newest: Map<Text, Return>) -> Outcome {
+  // The claims of `release` cover every switch.
+  claim never uses Site.switch except [release]
+
+  var base = server.read_pointer()
+  loop {
+    number = number_after(base)
+    Public { record: earlier, links } = read_back(server, plan, base)
+    var record = earlier
+    for station, offered in newest { record.enter(station, offered, number) }
+
+    edition = pages.lay_out(plan, record, number, links)
+    outcome = Outcome { edition: edition.front.edition, record, uploaded: edition.new_pages.size }
+    if edition.front.edition != number { return outcome }
+
+    release(server, base, edition) catch trouble {
+      // A reply may have been lost, or another run may have got in first. The pointer says which.
+      now = server.read_pointer() catch _ { fail trouble }
+      if now?.front == edition.front { return outcome }
+      if edition_of(now) <= edition_of(base) { fail trouble }
+
+      base = now
+      continue
+    }
+
+    return outcome
+  }
 }

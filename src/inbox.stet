@@ -1,6 +1,7 @@
 // Sorts the sheets that have arrived into valid and held ones, and picks each station's newest.
 import io
 import ./election { Election }
+import ./ledger { Ledger }
 import ./sheets { Problem, Return, Revision }
 
 // A sheet that passed its own checks.
@@ -85,6 +86,13 @@ pub fn newest_by_station(valid: [Arrival]) -> Map<Text, Return> {
   }
 
   newest
+}
+
+// Valid sheets that can't be published, because the public has something else under their revision.
+pub fn contradicting(valid: [Arrival], public: Ledger) -> List<Held> {
+  valid.filter(sheet => public.contradicts(sheet.station, sheet.value)).map(sheet => {
+    Held { file: sheet.file, problem: :already_public(sheet.station, sheet.value.revision) }
+  })
 }
 
 fn read_sheet(election: Election, folder: Path, file: Str) -> Arrival {

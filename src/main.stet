@@ -1,7 +1,7 @@
-// publish-results ELECTION SHEETS
+// publish-results ELECTION SHEETS REPORTS
 //
-// Publishes the valid sheets in the folder SHEETS. RESULTS_URL says where the results server is,
-// and RESULTS_TOKEN is its token.
+// Publishes the valid sheets in the folder SHEETS, and saves held.csv and corrections.csv in the
+// folder REPORTS. RESULTS_URL says where the results server is, and RESULTS_TOKEN is its token.
 import cli
 import client
 import io
@@ -10,18 +10,22 @@ import web
 import ./election { Election }
 import ./inbox
 import ./publish { OtherElection, Outcome }
+import ./reports
 import ./site { Site, Trouble }
 
 // Publishes polling station results to the server at RESULTS_URL, with the token RESULTS_TOKEN.
 data Options {
   election: cli.File,  // the candidates and the polling stations
-  sheets: cli.File,    // the tally sheets, recounts and annulments, one to a file
+  sheets: cli.File,    // the folder of tallies, recounts and annulments, one to a file
+  reports: cli.File,   // the folder for held.csv and corrections.csv
 }
 
-Options is cli.Cli { election as "ELECTION", sheets as "SHEETS" }
+Options is cli.Cli {
+  election as "ELECTION", sheets as "SHEETS", reports as "REPORTS"
+}
 
 // The ways that a run can fail. Each one holds the message for the user.
-type Failure = bad_input(Text) | server(Text)
+type Failure = bad_input(Text) | server(Text) | no_reports(Text)
 
 fn read_election(file: Path) -> Election {
   contents = io.read(file) catch e { fail Failure.bad_input("{e}") }
@@ -52,30 +56,55 @@ fn summary(outcome: Outcome) -> Text {
   "Published edition {outcome.edition}, with {outcome.uploaded} new pages."
 }
 
+// Runs that share this folder take turns, so a slow one can't replace newer reports with its own.
+fn lock_reports(folder: Path, sheets_folder: Path) -> io.Lock {
+  is_among_sheets = io.is_within(folder, sheets_folder) catch e { fail Failure.bad_input("{e}") }
+  if is_among_sheets { fail Failure.bad_input("REPORTS can't be inside SHEETS") }
+
+  io.make_folders(folder) catch e { fail Failure.no_reports("{e}") }
+  io.lock("{folder}/") catch e { fail Failure.no_reports("{e}") }
+}
+
+fn save_report(file: Path, text: Str) {
+  io.save(file, text) catch e { fail Failure.no_reports("{e}") }
+}
+
 fn run(options: Options) -> u8 {
   server = connect()
   chosen = read_election(options.election.path())
+  folder = options.reports.path()
+  _lock = lock_reports(folder, options.sheets.path())
   arrived = inbox.read_folder(chosen, options.sheets.path()) catch e {
     fail Failure.bad_input("{e}")
   }
 
-  Console.print(summary(send(server, chosen, arrived)))
-  if arrived.held.is_empty() { return 0 }
+  outcome = send(server, chosen, arrived) catch failure {
+    // The inspectors needn't wait for the server to come back.
+    save_report("{folder}/held.csv", reports.held_list(arrived.held)) catch e { _ = report(e) }
+    fail failure
+  }
 
-  Console.print("Held {arrived.held.size.with_noun("sheet", "sheets")} for inspection.")
+  Console.print(summary(outcome))
+  held = arrived.held + inbox.contradicting(arrived.valid, outcome.record)
+  save_report("{folder}/held.csv", reports.held_list(held))
+  save_report("{folder}/corrections.csv", reports.corrections_log(outcome.record.corrections))
+  if held.is_empty() { return 0 }
+
+  Console.print("Held {held.size.with_noun("sheet", "sheets")} for inspection: see held.csv.")
   1
 }
 
-fn report(exit_code: u8, message: Str) -> u8 {
+fn report(failure: Failure) -> u8 {
+  (exit_code, message): (u8, Text) = match failure {
+    :bad_input(why) => (2, why)
+    :server(why) => (3, why)
+    :no_reports(why) => (4, "can't save the reports: {why}")
+  }
+
   io.report(exit_code, "publish-results: {system.unquoted_line(message)}")
 }
 
 fn main() -> u8 {
   options = cli.read<Options>("publish-results") catch e { return cli.report(e) }
-  run(options) catch failure {
-    match failure {
-      :bad_input(message) => report(2, message)
-      :server(message) => report(3, message)
-    }
-  }
+  run(options) catch failure { report(failure) }
 }

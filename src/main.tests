@@ -1,8 +1,9 @@
 // These tests run the real main on a simulated machine, against the server in fake_site.tests.
+import csv
 import tasks
 import server/scenarios {
-  Behavior, CommandResult, Peers, checkpoint, peer_address, remove_file, run_command, set_peer,
-  set_peer_behavior, wait, write_file,
+  Behavior, CommandResult, Peers, checkpoint, peer_address, read_file, remove_file, run_command,
+  set_peer, set_peer_behavior, wait, write_file,
 }
 import ./fake_site { FakeSite }
 import ./samples { annulment, election_json, sheet }
@@ -23,7 +24,13 @@ fn at_the_center(story: fn()) {
   )
 }
 
-fn run_tool() -> CommandResult { run_command("election.json sheets") }
+fn run_tool() -> CommandResult { run_command("election.json sheets reports") }
+
+// The rows of a report, without its heading.
+fn report_rows(name: Str) -> List<Text> {
+  text = read_file("reports/{name}") else panic("there's no {name}")
+  csv.rows(text, ',')[1..].map(row => row.join(" | "))
+}
 
 // ## A good night
 
@@ -67,11 +74,77 @@ test "removing a sheet doesn't bring back the one before it" {
   })
 }
 
+// ## The reports
+
+test "a sheet with more votes than ballots is held, and the others go out" {
+  at_the_center(() => {
+    write_file("sheets/m1", sheet("M1", 1, 60, 40))
+    expect run_tool() == CommandResult {
+      exit_code: 1,
+      stdout: "Published edition 1, with 7 new pages.\nHeld 1 sheet for inspection: see held.csv.\n",
+    }
+
+    expect Peers.results() == ["H1 tally 1: 40-30"]
+    expect report_rows("held.csv") == ["m1 | it has 101 votes but only 100 ballots were issued"]
+
+    write_file("sheets/m1", sheet("M1", 1, 60, 39))
+    expect run_tool().exit_code == 0 and report_rows("held.csv").is_empty()
+    expect Peers.results() == ["H1 tally 1: 40-30", "M1 tally 1: 60-39"]
+  })
+}
+
+test "a published sheet that's edited in place is held" {
+  at_the_center(() => {
+    _ = run_tool()
+    write_file("sheets/h1", sheet("H1", 1, 30, 40))
+    expect run_tool().exit_code == 1 and Peers.results() == ["H1 tally 1: 40-30"]
+    expect report_rows("held.csv") == ["h1 | a different revision 1 of H1 is already public"]
+  })
+}
+
+test "held sheets are listed even while the server is down" {
+  at_the_center(() => {
+    set_peer("results", :down)
+    write_file("sheets/m1", sheet("M9", 1, 4, 3))
+    expect run_tool().exit_code == 3
+    expect report_rows("held.csv") == ["m1 | there is no station M9"]
+  })
+}
+
+test "a corrections log that's lost is made again from the public one" {
+  at_the_center(() => {
+    _ = run_tool()
+    write_file("sheets/h1-annulled", annulment("H1", 2))
+    _ = run_tool()
+    logged = report_rows("corrections.csv")
+    expect logged.size == 1 and logged[0].starts_with("1 | 2 | H1 | revision 1, tally: Ash 40")
+
+    remove_file("reports/corrections.csv")
+    expect run_tool().exit_code == 0 and report_rows("corrections.csv") == logged
+  })
+}
+
+test "a report that can't be saved is an error, though the edition is out" {
+  at_the_center(() => {
+    write_file("reports/{each("held", "corrections")}.csv/in-the-way", "")
+    run = run_tool()
+    expect run.exit_code == 4 and run.stderr.contains("can't save the reports")
+    expect run.stdout == "Published edition 1, with 7 new pages.\n"
+  })
+}
+
+test "the reports can't go among the sheets" {
+  at_the_center(() => {
+    expect run_command("election.json sheets {each("sheets", "sheets/out")}")
+      == CommandResult { exit_code: 2, stderr: "publish-results: REPORTS can't be inside SHEETS\n" }
+  })
+}
+
 // ## Bad input
 
 test "an election file that's missing or wrong is refused" {
   at_the_center(() => {
-    expect run_command("absent.json sheets") == CommandResult {
+    expect run_command("absent.json sheets reports") == CommandResult {
       exit_code: 2,
       stderr: "publish-results: \"absent.json\": no such file or folder\n",
     }
@@ -86,7 +159,7 @@ test "an election file that's missing or wrong is refused" {
 
 test "a missing folder isn't taken for an empty one" {
   at_the_center(() => {
-    expect run_command("election.json absent").exit_code == 2 and Peers.edition == 0
+    expect run_command("election.json absent reports").exit_code == 2 and Peers.edition == 0
   })
 }
 
@@ -188,7 +261,7 @@ test "two desks can publish at once, and neither loses the other's sheets" {
     write_file("desk1/h1", sheet("H1", 2, 39, 31))
     write_file("desk1/m1", sheet("M1", 1, 7, 8))
     runs = simulate(only: [], () => {
-      tasks.map_index(2, desk => run_command("election.json desk{desk}"))
+      tasks.map_index(2, desk => run_command("election.json desk{desk} reports{desk}"))
     })
 
     expect runs.all(run => run.exit_code == 0)
@@ -207,6 +280,7 @@ test "whatever fails, the next run publishes each correction once" {
     expect run_tool().exit_code == 0
     expect Peers.results() == ["H1 recount 2: 39-31", "D1 tally 1: 5-60"]
     expect Peers.log() == ["#1 in edition 2: H1 1 to 2"]
+    expect report_rows("corrections.csv").size == 1
   })
 }
 

@@ -50,6 +50,7 @@ pub type Problem =
   | more_votes_than_ballots(votes: Int, ballots_issued: Int)
   | wrong_total(votes: Int, ballots_cast: Int)
   | disputed(station: Text, revision: Int)
+  | already_public(station: Text, revision: Int)
 
 pub Problem is Shown {
   fn text(self) -> Text {
@@ -64,6 +65,8 @@ pub Problem is Shown {
       :wrong_total(votes, cast) => "its votes add up to {votes} but it says that {cast} were cast"
       :disputed(station, revision) =>
         "another sheet gives a different revision {revision} of {station}"
+      :already_public(station, revision) =>
+        "a different revision {revision} of {station} is already public"
     }
   }
 }

@@ -5,3 +5,5 @@ limits src/main.stet
   may read $1, $2
   may connect to $RESULTS_URL with RESULTS_TOKEN
   may edit $3
+  only src/main, src/site may use network
+  only src/main may use files except files.read

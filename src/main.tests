@@ -300,3 +300,64 @@ test "a flaky server's late work never undoes a later run" {
     expect Peers.results() == ["H1 recount 4: 4-31"]
   })
 }
+
+// ## Any night, against a model
+
+type Place = h1 | h2 | d1 | m1
+type FewRevisions = Int where 1 <= it <= 4
+type Votes = Int where 0 <= it <= 70
+
+// With 100 ballots issued and one spoiled, a count is valid if it has at most 99 other votes.
+data Paper { place: Place, revision: FewRevisions, is_annulment: Bool, ash: Votes, birch: Votes }
+
+type Event = arrives(Paper) | publish
+type Night = List<Event> where it.size <= 16
+
+fn Paper.station(self) -> Text { @place.name.upper_ascii() }
+fn Paper.adds_up(self) -> Bool { @is_annulment or @ash + @birch < 100 }
+
+fn Paper.contents(self) -> Text {
+  if @is_annulment { return annulment(@station(), @revision) }
+  sheet(@station(), @revision, @ash, @birch)
+}
+
+fn Paper.as_shown(self) -> Text {
+  if @is_annulment { return "{@station()} annulment {@revision}" }
+  "{@station()} {if @revision == 1 { "tally" } else { "recount" }} {@revision}: {@ash}-{@birch}"
+}
+
+fn Paper.is_held(self, papers: [Paper]) -> Bool {
+  not @adds_up() or papers.any(other => {
+    other.adds_up()
+      and (other.place, other.revision) == (@place, @revision)
+      and other.as_shown() != @as_shown()
+  })
+}
+
+test "the public has each station's newest valid sheet, and the rest are listed" (night: Night) {
+  at_the_center(() => {
+    remove_file("sheets/h1")
+    var papers = List<Paper>(), public = Map<Place, Paper>()
+    for event in night + [Event.publish] {
+      if event is :arrives(paper) {
+        write_file("sheets/{papers.size.zero_pad(2)}", paper.contents())
+        papers.push(paper)
+        continue
+      }
+
+      var held = List<Text>()
+      for at, paper in papers {
+        if paper.is_held(papers) {
+          held.push(at.zero_pad(2))
+        } else if paper.revision > (public.get(paper.place)?.revision else 0) {
+          public[paper.place] = paper
+        }
+      }
+
+      expect run_tool().exit_code == if held.is_empty() { 0 } else { 1 }
+      expect Peers.results() == Place.all.filter_map(place => public.get(place)?.as_shown())
+      expect report_rows("held.csv").map(row => copy row.first_bytes(2)) == held
+      expect report_rows("corrections.csv").size == Peers.log().size
+    }
+  })
+}

@@ -74,6 +74,19 @@ test "removing a sheet doesn't bring back the one before it" {
   })
 }
 
+test "an annulment stands without its sheet, until a later recount" {
+  at_the_center(() => {
+    write_file("sheets/h1-annulled", annulment("H1", 2))
+    _ = run_tool()
+    remove_file("sheets/h1-annulled")
+    expect run_tool().exit_code == 0 and Peers.results() == ["H1 annulment 2"]
+
+    write_file("sheets/h1-recount", sheet("H1", 3, 39, 31))
+    expect run_tool().exit_code == 0 and Peers.results() == ["H1 recount 3: 39-31"]
+    expect Peers.log() == ["#1 in edition 2: H1 2 to 3"]
+  })
+}
+
 // ## The reports
 
 test "a sheet with more votes than ballots is held, and the others go out" {

@@ -63,6 +63,11 @@ class Store(BaseHTTPRequestHandler):
 class Server(ThreadingHTTPServer):
     request_queue_size = 64
 
+    def handle_error(self, request, address):
+        # A run that fails hangs up on its other uploads.
+        if not isinstance(sys.exc_info()[1], ConnectionError):
+            super().handle_error(request, address)
+
 
 def start(port):
     """Serves in the background until this process ends."""

@@ -7,3 +7,4 @@ limits src/main.stet
   may edit $3
   only src/main, src/site may use network
   only src/main may use files except files.read
+  only src/publish may use src/site.Site.switch

@@ -12,3 +12,20 @@
 4. The public never goes back: not to an older edition, and not to an older revision of a station, however late a retry or a rival run is.
 5. The public never sees part of an edition, and a page that has been published never changes.
 6. Every change to a published result is in the corrections log, which is numbered from 1 with no gaps and is only ever added to.
+
+## Other rules
+- A station's first published result isn't a correction, even if it's a recount or an annulment. Revisions that are overtaken before a run are never published or logged.
+- A recount is logged even if its figures are the same.
+- An annulled station adds no votes or ballots to any total, and is counted under `annulled`.
+- A sheet is signed off if `signed_by` isn't blank. The name isn't verified or published, but a sheet's `reason` is published.
+- A count is held unless it has a figure for every candidate and for nobody else, each a whole number from 0 to 4,294,967,295. A sheet with an unknown or repeated field is held too.
+- A held sheet leaves the station's earlier result standing, and can be mended and sent again under the same revision.
+- Copies of a sheet count once. Valid sheets that disagree about a station's revision are all held, and if one of them is public already, it stays public.
+- A sheet that differs from the public result, but has its revision, is held.
+- Removing a sheet withdraws nothing that's public.
+- In SHEETS, a name that begins with a dot is skipped, so a sheet can be copied in under one and then renamed. Anything else that can't be read as a sheet is held, including a folder or a link that leads outside.
+- `held.csv` isn't published, and lists only what's in SHEETS now. If publishing fails it's still saved, but without the sheets that differ from a public result, and `corrections.csv` is left as it was.
+- REPORTS can't be inside SHEETS. Runs that share a REPORTS folder take turns.
+- If a page of the public edition is missing or altered, nothing more is published until it's put back. If the pointer is missing, the next edition is number 1.
+- Pages are never deleted, including those of an edition that never went public.
+- Each request has 30 seconds, and is tried up to four times.

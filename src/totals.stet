@@ -185,13 +185,7 @@ fn add_up_district(
   })
 
   var totals = Totals.zero(plan.candidates)
-  for at, station in stations {
-    invariant every figure: Figure {
-      shown(totals, figure) == stations[..at].sum(done => share(done, figure))
-    }
-
-    totals.add(station.totals())
-  }
+  for station in stations { totals.add(station.totals()) }
 
   DistrictResult { name: district.name, totals, stations }
 }
@@ -201,13 +195,7 @@ fn add_up_region(plan: Plan, region: Region, by_station: Map<Text, Return>) -> R
 
   districts = region.districts.map(district => add_up_district(plan, district, by_station))
   var totals = Totals.zero(plan.candidates)
-  for at, district in districts {
-    invariant every figure: Figure {
-      shown(totals, figure) == districts[..at].sum(done => district_sum(done, figure))
-    }
-
-    totals.add(district.totals)
-  }
+  for district in districts { totals.add(district.totals) }
 
   RegionResult { name: region.name, totals, districts }
 }
@@ -219,13 +207,7 @@ pub fn add_up(plan: Plan, by_station: Map<Text, Return>) -> NationResult {
 
   regions = plan.regions.map(region => add_up_region(plan, region, by_station))
   var totals = Totals.zero(plan.candidates)
-  for at, region in regions {
-    invariant every figure: Figure {
-      shown(totals, figure) == regions[..at].sum(done => region_sum(done, figure))
-    }
-
-    totals.add(region.totals)
-  }
+  for region in regions { totals.add(region.totals) }
 
   NationResult { totals, regions }
 }

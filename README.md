@@ -18,7 +18,7 @@ cat tmp/reports/held.csv         # m1.json has 261 votes, but only 200 ballots w
 
 tmp/publish-results demo/election.json demo/later tmp/reports
 cat tmp/reports/corrections.csv  # 1 annuls D1, and 2 is the recount of H1
-curl $RESULTS_URL/current.json   # edition 2
+curl -s $RESULTS_URL/current.json  # edition 2
 ```
 
 ## Using it

@@ -1,6 +1,8 @@
 // A results server for the tests. Whenever its pointer moves, it reads the whole edition as the
 // public would, and checks the rules in NOTES.md. It uses none of the program's code or types.
+import codec
 import json { Json }
+import sha256
 import server/scenarios { FakeResponse, PeerRequest, Peers }
 
 // ## The pages, as a reader sees them
@@ -50,12 +52,17 @@ fn votes_for(candidate: Str, counts: [Count]) -> Int {
 
 // ## The server
 
+// A write that's answered with `status` and isn't kept as it was sent. It's the next one whose body
+// has `text` in it.
+pub data Loss { text: Text, status: Int, keeps_half: Bool = false }
+
 pub shared type FakeSite {
   pub files: Map<Text, Text> = Map(),
   pub obeys_conditions: Bool = true,
   pub is_delaying_switches: Bool = false,
   pub switch_replies_to_drop: Int = 0,
   pub edition: Int = 0,
+  pub loss: Loss? = none,
   delayed: List<PeerRequest> = [],
   stations: List<Station> = [],
   corrections: List<Correction> = [],
@@ -100,10 +107,20 @@ fn FakeSite.serve(edit self, request: PeerRequest) -> FakeResponse {
     or (request.header("if-match") is some(wanted) and (wanted != etag or not @files.has(path)))
   if is_unmet and @obeys_conditions { return FakeResponse { status: 412 } }
 
+  if copy @loss is some(loss) and request.body.contains(loss.text) {
+    @loss = none
+    if loss.keeps_half {
+      @files[path] = request.body.first_bytes(request.body.size / 2)
+    }
+
+    return FakeResponse { status: loss.status }
+  }
+
   if path == "current.json" {
     @audit(json.decode<Link>(request.body) catch e { panic("{e}") })
-  } else if @files.get(path) is some(earlier) {
-    expect earlier == request.body  // A page never changes.
+  } else {
+    // A page is named by its hash, so it never changes.
+    expect path.ends_with("/{codec.hex(sha256.sha256(request.body))}.json")
   }
 
   @files[path] = request.body

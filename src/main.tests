@@ -5,7 +5,7 @@ import server/scenarios {
   Behavior, CommandResult, Peers, checkpoint, peer_address, read_file, remove_file, run_command,
   set_peer, set_peer_behavior, wait, write_file,
 }
-import ./fake_site { FakeSite }
+import ./fake_site { FakeSite, Loss }
 import ./samples { annulment, election_json, sheet }
 
 with scenarios
@@ -199,6 +199,22 @@ test "the pointer stays where it is if a page can't be uploaded" {
     run = run_tool()
     expect run.exit_code == 3 and run.stderr.contains("can't upload a page of edition 1")
     expect Peers.edition == 0
+  })
+}
+
+test "the pointer stays where it is if a page is accepted but not kept" {
+  at_the_center(() => {
+    _ = run_tool()
+    write_file("sheets/h1-recount", sheet("H1", 2, 39, 31))
+
+    // These are in the pages of the district, the region, the log and the nation.
+    text = each("Fish Market", `"districts"`, `"was"`, `"regions"`)
+    (status, keeps_half) = each((202, false), (204, false), (201, true))
+    Peers.loss = Loss { text, status, keeps_half }
+    run = run_tool()
+    expect run.exit_code == 3 and run.stderr.contains("can't read the page") and Peers.edition == 1
+
+    expect run_tool().exit_code == 0 and Peers.results() == ["H1 recount 2: 39-31"]
   })
 }
 

@@ -59,13 +59,25 @@ fn upload_all(server: Site, new_pages: [Page]) {
   _ = tasks.map(new_pages, max_tasks: calls_at_once, page => server.upload(page))
 }
 
+// A server can accept a page and not keep it, as after a 202, so each one is read back.
+fn confirm_all(server: Site, new_pages: [Page]) {
+  claim if succeeds {
+    every page in new_pages { Site.fetch(_, page.link) returned _ }
+  }
+
+  _ = tasks.map(new_pages, max_tasks: calls_at_once, page => { _ = server.fetch(page.link) })
+}
+
 fn release(server: Site, base: Pointer?, edition: Edition) {
   proved require if base is some(seen) { edition.front.edition > seen.front.edition }
   claim before Site.switch(_, _, front) {
-    front == edition.front and upload_all(_, edition.new_pages) returned _
+    front == edition.front
+      and upload_all(_, edition.new_pages) returned _
+      and every page in edition.new_pages { Site.fetch(_, page.link) returned _ }
   }
 
   upload_all(server, edition.new_pages)
+  confirm_all(server, edition.new_pages)
   server.test_conditions(edition.new_pages.last() else panic("an edition has a front page"), base)
   server.switch(base, edition.front)
 }

@@ -42,18 +42,27 @@ pub fn Site.read_pointer(self) -> Pointer? fails Trouble {
   fail Trouble { message: "the pointer has no strong ETag, so it can't be switched safely" }
 }
 
-pub fn Site.read_page<T: Json + Owned>(self, link: Link) -> T fails Trouble {
-  job = "read the page {link.sha256} of edition {link.edition}"
-  call = web.Request { max_body: system.no_limit }
+fn reading(link: Link) -> Text { "read the page {link.sha256} of edition {link.edition}" }
+
+// Fails unless the server has the page now, just as it was uploaded.
+pub fn Site.fetch(self, link: Link) -> web.Response fails Trouble {
+  claim if succeeds { pages.digest(result.body) == link.sha256 }
+
+  call = web.Request { headers: [("cache-control", "no-cache")], max_body: system.no_limit }
   response = @api.request("/editions/{link.edition}/{link.sha256}.json", call) catch e {
-    fail trouble(job, e)
+    fail trouble(reading(link), e)
   }
 
   if pages.digest(response.body) != link.sha256 {
-    fail Trouble { message: "can't {job}: it isn't what was uploaded" }
+    fail Trouble { message: "can't {reading(link)}: it isn't what was uploaded" }
   }
 
-  response.parse_json<T>() catch e { fail trouble(job, e) }
+  response
+}
+
+pub fn Site.read_page<T: Json + Owned>(self, link: Link) -> T fails Trouble {
+  response = @fetch(link)
+  response.parse_json<T>() catch e { fail trouble(reading(link), e) }
 }
 
 // ## Writing
@@ -65,7 +74,7 @@ fn put(text: Str, headers: [(Str, Str)]) -> web.Request {
 }
 
 pub fn Site.upload(self, page: Page) fails Trouble {
-  // `request` fails unless the server says that it has the page.
+  // `request` fails unless the server accepts the page, but only `fetch` shows that it was kept.
   claim if succeeds { web.Client.request returned _ }
 
   link = page.link

@@ -52,8 +52,8 @@ fn votes_for(candidate: Str, counts: [Count]) -> Int {
 
 // ## The server
 
-// A write that's answered with `status` and isn't kept as it was sent. It's the next one whose body
-// has `text` in it.
+// A write that's answered with `status` and isn't kept as it was sent. It's the next one that has
+// `text` in its path or its body.
 pub data Loss { text: Text, status: Int, keeps_half: Bool = false }
 
 pub shared type FakeSite {
@@ -107,7 +107,7 @@ fn FakeSite.serve(edit self, request: PeerRequest) -> FakeResponse {
     or (request.header("if-match") is some(wanted) and (wanted != etag or not @files.has(path)))
   if is_unmet and @obeys_conditions { return FakeResponse { status: 412 } }
 
-  if copy @loss is some(loss) and request.body.contains(loss.text) {
+  if copy @loss is some(loss) and (path + request.body).contains(loss.text) {
     @loss = none
     if loss.keeps_half {
       @files[path] = request.body.first_bytes(request.body.size / 2)

@@ -218,6 +218,25 @@ test "the pointer stays where it is if a page is accepted but not kept" {
   })
 }
 
+test "a switch that's accepted but not made isn't reported as published" {
+  at_the_center(() => {
+    editions = each(0, 1)
+    if editions == 1 { _ = run_tool() }
+
+    logged = read_file("reports/corrections.csv")
+    write_file("sheets/h1-recount", sheet("H1", 2, 39, 31))
+    Peers.loss = Loss { text: "current.json", status: each(202, 204) }
+    expect run_tool() == CommandResult {
+      exit_code: 3,
+      stderr: "publish-results: the server accepted the switch to edition {editions + 1}, "
+        + "but the pointer doesn't show it\n",
+    }
+
+    expect Peers.edition == editions and read_file("reports/corrections.csv") == logged
+    expect run_tool().exit_code == 0 and Peers.results() == ["H1 recount 2: 39-31"]
+  })
+}
+
 test "nothing is switched on a server that ignores conditions" {
   at_the_center(() => {
     editions = each(0, 1)

@@ -76,10 +76,18 @@ fn release(server: Site, base: Pointer?, edition: Edition) {
       and every page in edition.new_pages { Site.fetch(_, page.link) returned _ }
   }
 
+  claim if succeeds {
+    last Site.read_pointer returned some(now) and now.front == edition.front
+  }
+
   upload_all(server, edition.new_pages)
   confirm_all(server, edition.new_pages)
   server.test_conditions(edition.new_pages.last() else panic("an edition has a front page"), base)
   server.switch(base, edition.front)
+  if server.read_pointer()?.front != edition.front {
+    accepted = "the server accepted the switch to edition {edition.front.edition}"
+    fail Trouble { message: "{accepted}, but the pointer doesn't show it" }
+  }
 }
 
 // The edition that's public, what it says, and how many pages it took to make it so.

@@ -9,7 +9,7 @@ import server/scenarios { FakeResponse, PeerRequest, Peers }
 
 data Link { edition: Int, sha256: Text }
 data Count { ballots_issued: Int, spoiled: Int, votes: Map<Text, Int> }
-data Return { revision: Int, kind: Text, count: Count? = none }
+data Return { revision: Int, kind: Text, reason: Text? = none, count: Count? = none }
 data Station { id: Text, latest: Return? = none }
 data Correction { number: Int, edition: Int, station: Text, was: Return, now: Return }
 data Row { totals: Totals, page: Link }
@@ -200,3 +200,6 @@ pub fn FakeSite.log(self) -> List<Text> {
     "#{c.number} in edition {c.edition}: {c.station} {c.was.revision} to {c.now.revision}"
   })
 }
+
+// The reason that the public is given for each correction.
+pub fn FakeSite.reasons(self) -> List<Text> { @corrections.map(c => c.now.reason else "") }

@@ -6,7 +6,7 @@ import server/scenarios {
   set_peer, set_peer_behavior, wait, write_file,
 }
 import ./fake_site { FakeSite, Loss }
-import ./samples { annulment, election_json, sheet }
+import ./samples { annulment, election_json, sheet, with_reason }
 
 with scenarios
 with Peers = FakeSite()
@@ -121,6 +121,24 @@ test "held sheets are listed even while the server is down" {
     write_file("sheets/m1", sheet("M9", 1, 4, 3))
     expect run_tool().exit_code == 3
     expect report_rows("held.csv") == ["m1 | there is no station M9"]
+  })
+}
+
+test "the public and the center are told why each correction was made, in later editions too" {
+  at_the_center(() => {
+    _ = run_tool()
+    write_file("sheets/h1", with_reason(sheet("H1", 2, 39, 31), "a bundle was in the wrong pile"))
+    _ = run_tool()
+    write_file("sheets/h1", annulment("H1", 3))
+    expect run_tool().exit_code == 0
+    expect Peers.reasons() == ["a bundle was in the wrong pile", "broken seal"]
+
+    tally = "revision 1, tally: Ash 40, Birch 30, spoiled 1, issued 100"
+    recount = "revision 2, recount: Ash 39, Birch 31, spoiled 1, issued 100"
+    expect report_rows("corrections.csv") == [
+      "1 | 2 | H1 | {tally} | {recount} | a bundle was in the wrong pile",
+      "2 | 3 | H1 | {recount} | revision 3, annulment | broken seal",
+    ]
   })
 }
 

@@ -18,6 +18,10 @@ pub fn sheet(station: Str, revision: Int, ash: Int, birch: Int) -> Text {
     """
 }
 
+pub fn with_reason(count_sheet: Str, reason: Str) -> Text {
+  count_sheet.replace(`"signed_by"`, "\"reason\": \"{reason}\", \"signed_by\"")
+}
+
 pub fn annulment(station: Str, revision: Int) -> Text {
   """
     \{"kind": "annulment", "station": "{station}", "revision": {revision}, "signed_by": "R. Vale",

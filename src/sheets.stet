@@ -71,12 +71,61 @@ pub Problem is Shown {
   }
 }
 
+// ## What it means for a sheet to pass
+
+spec fn is_signed_off(election: Election, station: Str, signed_by: Str) -> Bool {
+  election.has_station(station) and not signed_by.is_blank()
+}
+
+spec fn has_just_the_candidates(election: Election, votes: Map<Text, u32>) -> Bool {
+  (every name in election.plan.candidates { votes.has(name) }) and every name, _ in votes {
+    any candidate in election.plan.candidates { candidate == name }
+  }
+}
+
+spec fn is_valid(election: Election, sheet: Sheet) -> Bool {
+  match sheet {
+    :tally(figures) | :recount(figures) => is_signed_off(
+      election, figures.station, figures.signed_by,
+    )
+      and has_just_the_candidates(election, figures.votes)
+      and figures.votes.values().sum() + figures.spoiled
+        == figures.ballots_cast
+        <= figures.ballots_issued
+    :annulment(order) => is_signed_off(election, order.station, order.signed_by)
+  }
+}
+
+// The public is told all that the sheet says, apart from who signed it and the ballots cast.
+spec fn says_the_same(checked: Checked, sheet: Sheet) -> Bool {
+  told = checked.value
+  match sheet {
+    :tally(figures) | :recount(figures) => checked.station == figures.station
+      and told.kind == (if sheet is :tally(_) { Kind.tally } else { Kind.recount })
+      and told.revision == figures.revision
+      and told.reason == figures.reason
+      and told.count is some(count)
+      and count.ballots_issued == figures.ballots_issued
+      and count.spoiled == figures.spoiled
+      and count.votes == figures.votes
+    :annulment(order) => checked.station == order.station
+      and told.kind is :annulment
+      and told.revision == order.revision
+      and told.reason == some(order.reason)
+      and told.count is none
+  }
+}
+
+// ## The checks
+
 fn check_sign_off(election: Election, station: Str, signed_by: Str) {
   if not election.has_station(station) { fail Problem.unknown_station(station) }
   if signed_by.is_blank() { fail Problem.unsigned }
 }
 
 fn check_candidates(election: Election, votes: Map<Text, u32>) {
+  claim succeeds == has_just_the_candidates(election, votes)
+
   candidates = election.plan.candidates
   for name, _ in votes {
     if not candidates.any(candidate => candidate == name) { fail Problem.unknown_candidate(name) }
@@ -123,6 +172,12 @@ fn check_annulment(election: Election, sheet: AnnulmentSheet) -> Checked {
 
 // Fails with the first Problem that the sheet has.
 pub fn check_sheet(election: Election, contents: [u8]) -> Checked {
+  claim if json.decode_strict<Sheet>(contents) returns written {
+    succeeds == is_valid(election, written) and if succeeds { says_the_same(result, written) }
+  }
+
+  claim if succeeds { json.decode_strict<Sheet>(contents) returns _ }
+
   sheet = json.decode_strict<Sheet>(contents) catch e { fail Problem.unreadable("{e}") }
   match sheet {
     :tally(figures) => check_count(election, figures, :tally)

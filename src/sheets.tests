@@ -1,4 +1,4 @@
-import ./samples { annulment, sheet, veldmark }
+import ./samples { annulment, sheet, veldmark, with_reason }
 
 fn verdict(contents: [u8]) -> Text {
   checked = check_sheet(veldmark(), contents) catch problem { return "{problem}" }
@@ -11,6 +11,13 @@ test "a tally, a recount and an annulment are read, and the signer's name is lef
   expect verdict(sheet("H1", 2, 40, 30)) == `H1 {"revision":2,"kind":"recount",` + count + "\}"
   expect verdict(annulment("M1", 3))
     == `M1 {"revision":3,"kind":"annulment","reason":"broken seal"}`
+}
+
+test "a count's reason is kept" {
+  (revision, kind) = each((1, "tally"), (2, "recount"))
+  expect verdict(with_reason(sheet("H1", revision, 40, 30), "a bundle was missed")).starts_with(
+    "H1 \{\"revision\":{revision},\"kind\":\"{kind}\",\"reason\":\"a bundle was missed\","
+  )
 }
 
 test "every ballot may be used, but no more" {
@@ -56,6 +63,7 @@ test "a sheet that's malformed or ambiguous is unreadable" {
     sheet("H1", 1, 1 << 32, 30),
     good.replace("40", "40.5"),
     good.replace("tally", "estimate"),
+    good.replace(`"spoiled": 1`, `"spoiled": 1, "blank": 3`),
     good.replace("tally", "annulment"),
     good.replace(`"Ash": 40`, `"Ash": 9, "Ash": 40`),
     good.replace(`"spoiled": 1`, `"spoiled": 9, "spoiled": 1`),

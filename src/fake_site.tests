@@ -10,9 +10,9 @@ import server/scenarios { FakeResponse, PeerRequest, Peers }
 data Link { edition: Int, sha256: Text }
 data Count { ballots_issued: Int, spoiled: Int, votes: Map<Text, Int> }
 data Return { revision: Int, kind: Text, reason: Text? = none, count: Count? = none }
-data Station { id: Text, latest: Return? = none }
+data Station { id: Text, name: Text, latest: Return? = none }
 data Correction { number: Int, edition: Int, station: Text, was: Return, now: Return }
-data Row { totals: Totals, page: Link }
+data Row { name: Text, totals: Totals, page: Link }
 
 data Totals {
   stations: Int,
@@ -23,9 +23,9 @@ data Totals {
   votes: Map<Text, Int>,
 }
 
-data Front { totals: Totals, regions: List<Row>, corrections: Link }
-data Region { totals: Totals, districts: List<Row> }
-data District { totals: Totals, stations: List<Station> }
+data Front { name: Text, totals: Totals, regions: List<Row>, corrections: Link }
+data Region { name: Text, totals: Totals, districts: List<Row> }
+data District { name: Text, totals: Totals, stations: List<Station> }
 data Log { corrections: List<Correction> }
 
 Link is Json
@@ -134,13 +134,19 @@ fn FakeSite.page<T: Json + Owned>(self, link: Link) -> T {
 }
 
 fn FakeSite.stations_under(self, front: Front) -> List<Station> {
-  var nation = List<Station>()
+  var nation = List<Station>(), places = List<Text>()
   for region_row in front.regions {
     region = @page<Region>(region_row.page)
+    expect region_row.name == region.name
     var beneath = List<Station>()
     for row in region.districts {
       district = @page<District>(row.page)
       expect district.totals == sum_of(district.stations) and row.totals == district.totals
+      expect row.name == district.name
+      for station in district.stations {
+        places.push("{region.name} / {district.name} / {station.id} {station.name}")
+      }
+
       beneath.append(district.stations)
     }
 
@@ -149,6 +155,14 @@ fn FakeSite.stations_under(self, front: Front) -> List<Station> {
   }
 
   expect front.totals == sum_of(nation)
+  expect front.name == "Presidency of Veldmark"
+  expect places == [
+    "Coast / Harbor / H1 Fish Market",
+    "Coast / Harbor / H2 Ferry Hall",
+    "Coast / Dunes / D1 Lighthouse School",
+    "Uplands / Moor / M1 Wool Exchange",
+  ]
+
   nation
 }
 
@@ -156,9 +170,8 @@ fn FakeSite.audit(edit self, pointer: Link) {
   expect pointer.edition == @edition + 1
   front = @page<Front>(pointer)
   stations = @stations_under(front)
-  expect stations.map(station => station.id) == ["H1", "H2", "D1", "M1"]
   for count in stations.filter_map(station => (try station.latest).count) {
-    expect count.votes.values().sum() <= count.ballots_issued
+    expect count.votes.values().sum() + count.spoiled <= count.ballots_issued
   }
 
   // The log keeps what it had, and gains one entry for each published result that has changed.

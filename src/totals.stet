@@ -150,7 +150,9 @@ pub spec fn is_station(
   planned: Station,
   by_station: Map<Text, Return>,
 ) -> Bool {
-  found.id == planned.id and identical(found.latest, by_station.get(planned.id))
+  found.id == planned.id
+    and found.name == planned.name
+    and identical(found.latest, by_station.get(planned.id))
 }
 
 pub spec fn is_district(

@@ -55,15 +55,21 @@ def page(link):
     return json.loads(server.Store.files[f"/editions/{link['edition']}/{link['sha256']}.json"])
 
 
-def audit(shown):
-    """Checks a page's totals against the sheets that were sent, and returns them."""
+def parts(place):
+    return place.get("regions", []) + place.get("districts", [])
+
+
+def audit(shown, planned):
+    """Checks a page against the election file and the sheets, and returns its totals."""
+    assert shown["name"] == planned["name"]
     votes = Counter()
-    for station in shown.get("stations", []):
+    for station, listed in zip(shown.get("stations", []), planned.get("stations", []), strict=True):
+        assert (station["id"], station["name"]) == (listed["id"], listed["name"])
         assert station["latest"]["count"]["votes"] == latest[station["id"]]
         votes.update(latest[station["id"]])
-    for row in shown.get("regions", []) + shown.get("districts", []):
-        beneath = audit(page(row["page"]))
-        assert row["totals"]["votes"] == beneath
+    for row, part in zip(parts(shown), parts(planned), strict=True):
+        beneath = audit(page(row["page"]), part)
+        assert row["name"] == part["name"] and row["totals"]["votes"] == beneath
         votes.update(beneath)
     assert shown["totals"]["votes"] == dict(votes)
     return dict(votes)
@@ -71,7 +77,8 @@ def audit(shown):
 
 def audit_front_page():
     front = page(json.loads(server.Store.files["/current.json"]))
-    assert sum(audit(front).values()) == sum(sum(votes.values()) for votes in latest.values())
+    sent = sum(sum(votes.values()) for votes in latest.values())
+    assert sum(audit(front, plan).values()) == sent
     return front
 
 

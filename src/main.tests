@@ -200,12 +200,27 @@ test "the election can't change once it's public, apart from its spacing" {
     write_file("election.json", election_json.replace("\n", "\n\n"))
     expect run_tool().exit_code == 0
 
-    write_file("election.json", election_json.replace("M1", "M9"))
+    // The last two split a district and add an empty one, and leave every station as it was.
+    (was, now) = each(
+      ("M1", "M9"),
+      ("Presidency", "Senate"),
+      ("Birch", "Beech"),
+      (`"Ash", "Birch"`, `"Birch", "Ash"`),
+      ("Uplands", "Highlands"),
+      ("Dunes", "Sands"),
+      ("Ferry Hall", "Ferry House"),
+      (`, {"id": "H2"`, `]}, {"name": "Ferry", "stations": [{"id": "H2"`),
+      (`{"name": "Dunes"`, `{"name": "Cliffs", "stations": []}, {"name": "Dunes"`),
+    )
+    write_file("election.json", election_json.replace(was, now))
+    since = checkpoint()
     expect run_tool() == CommandResult {
       exit_code: 2,
       stderr: "publish-results: the election file isn't the one that's public as "
         + "Presidency of Veldmark\n",
     }
+
+    expect since.outgoing_calls("PUT").is_empty()
   })
 }
 

@@ -33,10 +33,27 @@ pub RegionPage is Json { is_saved = true }
 pub DistrictPage is Json { is_saved = true }
 pub CorrectionsPage is Json { is_saved = true }
 
-pub fn digest(contents: [u8]) -> Digest { codec.hex(sha256.sha256(contents)) }
+pub spec fn is_hash_of(hash: Str, contents: [u8]) -> Bool {
+  codec.hex_decoded(hash) == some(sha256.sha256_of(contents))
+}
+
+// Whoever has a text with this hash reads `value` in it, unless they've found a SHA-256 collision.
+pub spec fn stands_for<T: Json>(hash: Str, value: T) -> Bool {
+  any text: Text { is_hash_of(hash, text) and json.spells(text, value) }
+}
+
+pub fn digest(contents: [u8]) -> Digest {
+  claim is_hash_of(result, contents)
+
+  codec.hex(sha256.sha256(contents))
+}
 
 // The spacing of the election file doesn't affect this.
-pub fn election_digest(plan: Plan) -> Digest { digest(json.encode(plan)) }
+pub fn election_digest(plan: Plan) -> Digest {
+  claim stands_for(result, plan)
+
+  digest(json.encode(plan))
+}
 
 // ## The text of each page
 // The claims are about what a reader gets by parsing that text.
@@ -106,7 +123,7 @@ fn front_text(plan: Plan, nation: NationResult, links: [Link], corrections: Link
 
 // A page is named by its hash, so no upload, however late, can change what's at an address.
 pub type Page { pub readonly link: Link, pub readonly text: Text }
-  claim @link.sha256 == digest(@text)
+  claim is_hash_of(@link.sha256, @text)
 
 // `new_pages` is empty if the public has all of this already, and otherwise ends with the front
 // page.

@@ -46,7 +46,7 @@ fn reading(link: Link) -> Text { "read the page {link.sha256} of edition {link.e
 
 // Fails unless the server has the page now, just as it was uploaded.
 pub fn Site.fetch(self, link: Link) -> web.Response fails Trouble {
-  claim if succeeds { pages.digest(result.body) == link.sha256 }
+  claim if succeeds { pages.is_hash_of(link.sha256, result.body) }
 
   call = web.Request { headers: [("cache-control", "no-cache")], max_body: system.no_limit }
   response = @api.request("/editions/{link.edition}/{link.sha256}.json", call) catch e {

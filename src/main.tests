@@ -2,8 +2,9 @@
 import csv
 import tasks
 import server/scenarios {
-  Behavior, CommandResult, Peers, checkpoint, peer_address, read_file, remove_file, run_command,
-  set_peer, set_peer_behavior, wait, write_file,
+  Behavior, CommandResult, PeerResponse, Peers, checkpoint, main_host, peer_address, read_file,
+  remove_file, run_command, set_disk_fault, set_peer, set_peer_behavior, start_command, wait,
+  wait_for, write_file,
 }
 import ./fake_site { FakeSite, Loss }
 import ./samples { annulment, election_json, sheet, with_reason }
@@ -347,6 +348,43 @@ test "two desks can publish at once, and neither loses the other's sheets" {
 
     expect runs.all(run => run.exit_code == 0)
     expect Peers.results() == ["H1 recount 3: 38-32", "D1 tally 1: 5-60", "M1 tally 1: 7-8"]
+  })
+}
+
+test "a run waits for the one that has its reports folder, and then reads the sheets" {
+  at_the_center(() => {
+    set_peer("results", :slow(20s))
+    slow = start_command("election.json sheets reports")
+    wait(1s)
+
+    set_peer("results", :ok)
+    since = checkpoint()
+    waiting = start_command("election.json sheets reports")
+    wait(5s)
+    expect waiting.exit_code() is none and since.outgoing_calls("GET").is_empty()
+
+    write_file("sheets/h1-recount", sheet("H1", 2, 39, 31))
+    expect slow.wait_for_exit(1m) == 0 and waiting.wait_for_exit(1m) == 0
+    expect Peers.log() == ["#1 in edition 2: H1 1 to 2"]
+  })
+}
+
+test "a run keeps its turn until its reports are saved, even if the server has failed" {
+  at_the_center(() => {
+    _ = run_tool()
+    (server, exit_code): (PeerResponse, Int) = each((:ok, 0), (:status(403), 3))
+    set_peer("results", server)
+    set_disk_fault(:slow(5s))
+    write_file("sheets/h1-recount", sheet("H1", 2, 39, 31))
+    since = checkpoint()
+    slow = start_command("election.json sheets reports")
+    wait_for(1m, () => not since.outgoing_calls("GET").is_empty())
+
+    main_host().run_function(() => {
+      _lock = io.lock("reports/", wait: 5m)
+      wait(1s)  // This is less than one sync of a report takes.
+      expect slow.exit_code() == exit_code
+    })
   })
 }
 

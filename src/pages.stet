@@ -64,7 +64,37 @@ spec fn is_sum_of_rows(total: Totals, rows: [Row]) -> Bool {
   }
 }
 
+spec fn is_district_page(page: DistrictPage, district: DistrictResult) -> Bool {
+  page.name == district.name
+    and identical(page.totals, district.totals)
+    and identical(page.stations, district.stations)
+}
+
+spec fn is_region_page(page: RegionPage, region: RegionResult) -> Bool {
+  page.name == region.name
+    and identical(page.totals, region.totals)
+    and page.districts.size == region.districts.size
+    and every at, district in region.districts {
+      page.districts[at].name == district.name
+        and identical(page.districts[at].totals, district.totals)
+    }
+}
+
+spec fn is_front_page(page: FrontPage, plan: Plan, nation: NationResult) -> Bool {
+  page.name == plan.name
+    and stands_for(page.election_sha256, plan)
+    and identical(page.totals, nation.totals)
+    and page.regions.size == nation.regions.size
+    and every at, region in nation.regions {
+      page.regions[at].name == region.name and identical(page.regions[at].totals, region.totals)
+    }
+}
+
 fn district_text(district: DistrictResult) -> Text {
+  claim any page: DistrictPage {
+    json.spells(result, page) and is_district_page(page, district)
+  }
+
   claim json.try_decode<DistrictPage>(result) is some(page) and every figure: Figure {
     totals.shown(page.totals, figure) == page.stations.sum(station => totals.share(station, figure))
   }
@@ -78,6 +108,12 @@ fn district_text(district: DistrictResult) -> Text {
 
 fn region_text(region: RegionResult, links: [Link]) -> Text {
   require links.size == region.districts.size
+  claim any page: RegionPage {
+    json.spells(result, page)
+      and is_region_page(page, region)
+      and every at, link in links { page.districts[at].page == link }
+  }
+
   claim json.try_decode<RegionPage>(result) is some(page)
     and is_sum_of_rows(page.totals, page.districts)
 
@@ -96,6 +132,13 @@ fn region_text(region: RegionResult, links: [Link]) -> Text {
 
 fn front_text(plan: Plan, nation: NationResult, links: [Link], corrections: Link) -> Text {
   require links.size == nation.regions.size
+  claim any page: FrontPage {
+    json.spells(result, page)
+      and is_front_page(page, plan, nation)
+      and page.corrections == corrections
+      and every at, link in links { page.regions[at].page == link }
+  }
+
   claim json.try_decode<FrontPage>(result) is some(page)
     and is_sum_of_rows(page.totals, page.regions)
 

@@ -175,6 +175,11 @@ pub spec fn is_region(found: RegionResult, planned: Region, by_station: Map<Text
     }
 }
 
+pub spec fn is_nation(found: NationResult, plan: Plan, by_station: Map<Text, Return>) -> Bool {
+  found.regions.size == plan.regions.size
+    and every at, region in plan.regions { is_region(found.regions[at], region, by_station) }
+}
+
 fn add_up_district(
   plan: Plan,
   district: District,
@@ -204,8 +209,7 @@ fn add_up_region(plan: Plan, region: Region, by_station: Map<Text, Return>) -> R
 
 // Totals are always made from the stations, and never by adjusting an earlier total.
 pub fn add_up(plan: Plan, by_station: Map<Text, Return>) -> NationResult {
-  claim result.regions.size == plan.regions.size
-  claim every at, region in plan.regions { is_region(result.regions[at], region, by_station) }
+  claim is_nation(result, plan, by_station)
 
   regions = plan.regions.map(region => add_up_region(plan, region, by_station))
   var totals = Totals.zero(plan.candidates)

@@ -162,6 +162,61 @@ fn front_text(plan: Plan, nation: NationResult, links: [Link], corrections: Link
   })
 }
 
+// ## What a reader finds by following links
+// `stored` has a link to each page that's on the server.
+
+spec fn leads_to<T: Json>(link: Link, page: T, stored: [Link]) -> Bool {
+  stored.has(link) and stands_for(link.sha256, page)
+}
+
+spec fn leads_to_district(link: Link, district: DistrictResult, stored: [Link]) -> Bool {
+  any page: DistrictPage {
+    leads_to(link, page, stored) and is_district_page(page, district)
+  }
+}
+
+spec fn leads_to_region(link: Link, region: RegionResult, stored: [Link]) -> Bool {
+  any page: RegionPage {
+    leads_to(link, page, stored)
+      and is_region_page(page, region)
+      and every at, district in region.districts {
+        leads_to_district(page.districts[at].page, district, stored)
+      }
+  }
+}
+
+spec fn leads_to_log(link: Link, record: Ledger, stored: [Link]) -> Bool {
+  any page: CorrectionsPage {
+    leads_to(link, page, stored) and identical(page.corrections, record.corrections)
+  }
+}
+
+spec fn leads_to_nation(
+  link: Link,
+  plan: Plan,
+  nation: NationResult,
+  record: Ledger,
+  stored: [Link],
+) -> Bool {
+  any page: FrontPage {
+    leads_to(link, page, stored)
+      and is_front_page(page, plan, nation)
+      and leads_to_log(page.corrections, record, stored)
+      and every at, region in nation.regions {
+        leads_to_region(page.regions[at].page, region, stored)
+      }
+  }
+}
+
+// A reader who starts at `front` finds the whole of `record`, and no link that leads nowhere. Each
+// row agrees with the page behind it, and the claims of NationResult say that all of them add up.
+pub spec fn is_edition(front: Link, plan: Plan, record: Ledger, stored: [Link]) -> Bool {
+  any nation: NationResult {
+    totals.is_nation(nation, plan, record.returns)
+      and leads_to_nation(front, plan, nation, record, stored)
+  }
+}
+
 // ## An edition
 
 // A page is named by its hash, so no upload, however late, can change what's at an address.
@@ -172,9 +227,38 @@ pub type Page { pub readonly link: Link, pub readonly text: Text }
 // page.
 pub data Edition { front: Link, new_pages: List<Page> }
 
-type Layout { number: EditionNumber, placed: Map<Digest, Link>, new_pages: List<Page> = [] }
+// What the server has once the new pages have arrived.
+pub spec fn links_after(public: [Link], new_pages: [Page]) -> [Link] {
+  public + new_pages.map(page => page.link)
+}
+
+spec fn is_new(page: Page, number: EditionNumber, public: [Link]) -> Bool {
+  page.link.edition == number and every link in public { link.sha256 != page.link.sha256 }
+}
+
+type Layout {
+  number: EditionNumber,
+  public: ProofOnly<List<Link>>,
+  placed: Map<Digest, Link>,
+  new_pages: List<Page> = [],
+}
+  claim every hash, link in @placed {
+    link.sha256 == hash and links_after(@public, @new_pages).has(link)
+  }
+
+  claim every link in @public { @placed.has(link.sha256) }
+  claim every page in @new_pages { is_new(page, @number, @public) }
+  claim every method {
+    @number == old @number
+      and @public == old @public
+      and every link in (old self).stored() { @stored().has(link) }
+  }
+
+spec fn Layout.stored(self) -> [Link] { links_after(@public, @new_pages) }
 
 fn Layout.place(edit self, take text: Text) -> Link {
+  claim is_hash_of(result.sha256, text) and @stored().has(result)
+
   hash = digest(text)
   if @placed.get(hash) is some(unchanged) { return unchanged }
 
@@ -184,19 +268,62 @@ fn Layout.place(edit self, take text: Text) -> Link {
   link
 }
 
-// `public` has a link to each page of the edition that this one follows.
-pub fn lay_out(plan: Plan, record: Ledger, number: EditionNumber, public: [Link]) -> Edition {
-  var layout = Layout { number, placed: Map.of(public, link => (link.sha256, link)) }
-  nation = totals.add_up(plan, record.returns)
+fn Layout.place_district(edit self, district: DistrictResult) -> Link {
+  claim leads_to_district(result, district, @stored())
 
-  var region_links = List<Link>()
-  for region in nation.regions {
-    var district_links = List<Link>()
-    for district in region.districts { district_links.push(layout.place(district_text(district))) }
-    region_links.push(layout.place(region_text(region, district_links)))
+  @place(district_text(district))
+}
+
+fn Layout.place_region(edit self, region: RegionResult) -> Link {
+  claim leads_to_region(result, region, @stored())
+
+  var links = List<Link>()
+  for at, district in region.districts {
+    invariant links.size == at
+    invariant every done in 0..at {
+      leads_to_district(links[done], region.districts[done], @stored())
+    }
+
+    links.push(@place_district(district))
   }
 
-  log = layout.place(json.encode(CorrectionsPage { corrections: record.corrections }))
-  front = layout.place(front_text(plan, nation, region_links, log))
+  @place(region_text(region, links))
+}
+
+fn Layout.place_log(edit self, record: Ledger) -> Link {
+  claim leads_to_log(result, record, @stored())
+
+  @place(json.encode(CorrectionsPage { corrections: record.corrections }))
+}
+
+fn Layout.place_nation(edit self, plan: Plan, nation: NationResult, record: Ledger) -> Link {
+  claim leads_to_nation(result, plan, nation, record, @stored())
+
+  var links = List<Link>()
+  for at, region in nation.regions {
+    invariant links.size == at
+    invariant every done in 0..at {
+      leads_to_region(links[done], nation.regions[done], @stored())
+    }
+
+    links.push(@place_region(region))
+  }
+
+  log = @place_log(record)
+  prove every at, region in nation.regions { leads_to_region(links[at], region, @stored()) }
+  front = @place(front_text(plan, nation, links, log))
+  prove every at, region in nation.regions { leads_to_region(links[at], region, @stored()) }
+  prove leads_to_log(log, record, @stored())
+  front
+}
+
+// `public` has a link to each page of the edition that this one follows.
+pub fn lay_out(plan: Plan, record: Ledger, number: EditionNumber, public: [Link]) -> Edition {
+  claim is_edition(result.front, plan, record, links_after(public, result.new_pages))
+  claim every page in result.new_pages { is_new(page, number, public) }
+
+  placed = Map.of(public, link => (link.sha256, link))
+  var layout = Layout { number, public: proof_only(public), placed }
+  front = layout.place_nation(plan, totals.add_up(plan, record.returns), record)
   Edition { front, new_pages: layout.new_pages }
 }

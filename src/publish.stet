@@ -16,7 +16,24 @@ pub data OtherElection { name: Text }
 // What an edition says, and a link to each of its pages.
 data Public { record: Ledger, links: List<Link> }
 
+// The server has given this run each of these pages, with the right hash.
+spec fn are_on_server(links: [Link]) -> Bool {
+  every link in links { Site.fetch(_, link) returned _ }
+}
+
+// The server has all of an edition that begins at `front` and says just what `record` does.
+spec fn is_whole(front: Link, plan: Plan, record: Ledger) -> Bool {
+  any public: List<Link> {
+    any new_pages: List<Page> {
+      pages.is_edition(front, plan, record, pages.links_after(public, new_pages))
+        and are_on_server(pages.links_after(public, new_pages))
+    }
+  }
+}
+
 fn read_back(server: Site, plan: Plan, pointer: Pointer?) -> Public {
+  claim if succeeds { are_on_server(result.links) }
+
   seen = pointer else return Public { record: Ledger.empty(), links: [] }
   front = server.read_page<FrontPage>(seen.front)
   if front.election_sha256 != pages.election_digest(plan) {
@@ -41,6 +58,8 @@ fn read_back(server: Site, plan: Plan, pointer: Pointer?) -> Public {
 }
 
 fn read_pages<T: json.Json + Owned>(server: Site, links: [Link]) -> List<T> {
+  claim if succeeds { are_on_server(links) }
+
   tasks.map(links, max_tasks: calls_at_once, link => server.read_page<T>(link))
 }
 
@@ -99,8 +118,24 @@ pub fn publish(server: Site, plan: Plan, newest: Map<Text, Return>) -> Outcome {
   // The claims of `release` cover every switch.
   claim never uses Site.switch except [release]
 
+  // The public never sees part of an edition, or one that doesn't add up.
+  claim before Site.switch(_, _, front) {
+    any record: Ledger { is_whole(front, plan, record) }
+  }
+
+  // A run only succeeds once it has seen the pointer at the edition that it reports.
+  claim if succeeds {
+    last Site.read_pointer returned some(now)
+      and now.front.edition == result.edition
+      and any pages.lay_out(planned, record, _, _) returned edition {
+        edition.front == now.front and identical(planned, plan) and identical(record, result.record)
+      }
+  }
+
   var base = server.read_pointer()
   loop {
+    invariant last Site.read_pointer returned seen and seen == base
+
     number = number_after(base)
     Public { record: earlier, links } = read_back(server, plan, base)
     var record = earlier
@@ -108,7 +143,8 @@ pub fn publish(server: Site, plan: Plan, newest: Map<Text, Return>) -> Outcome {
 
     edition = pages.lay_out(plan, record, number, links)
     outcome = Outcome { edition: edition.front.edition, record, uploaded: edition.new_pages.size }
-    if edition.front.edition != number { return outcome }
+    if base?.front == edition.front { return outcome }
+    if edition.front.edition != number { panic("the front page has another page's hash") }
 
     release(server, base, edition) catch trouble {
       // A reply may have been lost, or another run may have got in first. The pointer says which.

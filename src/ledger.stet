@@ -34,14 +34,20 @@ pub fn Ledger.empty() -> Ledger { Ledger {} }
 
 // Rebuilds a ledger from an edition's pages. Returns none if the log isn't numbered in order.
 pub fn Ledger.restore(
-  take returns: Map<Text, Return>,
+  take by_station: Map<Text, Return>,
   take corrections: List<Correction>,
 ) -> Ledger? {
+  claim if result is some(restored) {
+    identical(restored.returns, by_station) and identical(restored.corrections, corrections)
+  }
+
+  claim (result is none) == any at, correction in corrections { correction.number != at + 1 }
+
   for at, correction in corrections {
     if correction.number != at + 1 { return none }
   }
 
-  Ledger { returns, corrections }
+  Ledger { returns: by_station, corrections }
 }
 
 // Enters a station's return, unless the public already has that revision or a later one. So a run
@@ -72,6 +78,62 @@ pub fn Ledger.enter(edit self, station: Str, offered: Return, edition: EditionNu
   }
 
   @returns[station] = offered
+}
+
+// ## From one edition to the next
+
+spec fn newer(public: Return?, offered: Return?) -> Return? {
+  was = public else return offered
+  if offered is some(now) and now.revision > was.revision { offered } else { public }
+}
+
+spec fn is_change(entry: Correction, earlier: Ledger, later: Ledger) -> Bool {
+  identical(earlier.returns.get(entry.station), some(entry.was))
+    and identical(later.returns.get(entry.station), some(entry.now))
+    and entry.now.revision > entry.was.revision
+}
+
+// The log keeps what it had. It gains one entry for each result that has changed, and no others.
+spec fn logs_each_change(earlier: Ledger, later: Ledger, edition: EditionNumber) -> Bool {
+  log = later.corrections
+  first = earlier.corrections.size
+  extends(earlier.corrections, log)
+    and (every at in first..log.size {
+      log[at].edition == edition
+        and is_change(log[at], earlier, later)
+        and every other in first..at { log[other].station != log[at].station }
+    })
+    and every station, was in earlier.returns {
+      identical(later.returns.get(station), some(was))
+        or any at in first..log.size { log[at].station == station }
+    }
+}
+
+// Each station has the newer of its public return and the one on offer, and each change is logged.
+pub spec fn follows(
+  later: Ledger,
+  earlier: Ledger,
+  offers: Map<Text, Return>,
+  edition: EditionNumber,
+) -> Bool {
+  logs_each_change(earlier, later, edition) and every station: Text {
+    identical(later.returns.get(station), newer(earlier.returns.get(station), offers.get(station)))
+  }
+}
+
+pub fn Ledger.enter_all(edit self, offers: Map<Text, Return>, edition: EditionNumber) {
+  claim follows(self, old self, offers, edition)
+
+  for station, offered in offers {
+    invariant every id: Text {
+      was = (old @returns).get(id)
+      identical(@returns.get(id), if _rest.has(id) { was } else { newer(was, offers.get(id)) })
+    }
+
+    invariant logs_each_change(old self, self, edition)
+
+    @enter(station, offered, edition)
+  }
 }
 
 // Whether the public has this revision of the station already, but with something else in it.

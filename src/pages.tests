@@ -2,7 +2,7 @@ import ./samples { returns_of, sheet, veldmark }
 
 // Enters the sheets, and lays out the edition that follows one with these pages.
 fn next_edition(edit record: Ledger, number: Int, public: [Page], valid: [Text]) -> Edition {
-  for station, offered in returns_of(valid) { record.enter(station, offered, number) }
+  record.enter_all(returns_of(valid), number)
   lay_out(veldmark().plan, record, number, public.map(page => page.link))
 }
 

@@ -89,8 +89,9 @@ fn confirm_all(server: Site, new_pages: [Page]) {
 
 fn release(server: Site, base: Pointer?, edition: Edition) {
   proved require if base is some(seen) { edition.front.edition > seen.front.edition }
-  claim before Site.switch(_, _, front) {
-    front == edition.front
+  claim before Site.switch(_, replaced, front) {
+    replaced == base
+      and front == edition.front
       and upload_all(_, edition.new_pages) returned _
       and every page in edition.new_pages { Site.fetch(_, page.link) returned _ }
   }
@@ -118,15 +119,24 @@ pub fn publish(server: Site, plan: Plan, newest: Map<Text, Return>) -> Outcome {
   // The claims of `release` cover every switch.
   claim never uses Site.switch except [release]
 
-  // The public never sees part of an edition, or one that doesn't add up.
-  claim before Site.switch(_, _, front) {
-    any record: Ledger { is_whole(front, plan, record) }
+  // The public never sees part of an edition, or one that doesn't add up. And an edition is built
+  // on the very one that it replaces, so no station goes back.
+  claim before Site.switch(_, replaced, front) {
+    any read_back(_, _, pointer) returned public {
+      pointer == replaced and any record: Ledger {
+        ledger.follows(record, public.record, newest, front.edition)
+          and is_whole(front, plan, record)
+      }
+    }
   }
 
   // A run only succeeds once it has seen the pointer at the edition that it reports.
   claim if succeeds {
     last Site.read_pointer returned some(now)
       and now.front.edition == result.edition
+      and (every station, offered in newest {
+        result.record.returns.get(station) is some(shown) and shown.revision >= offered.revision
+      })
       and any pages.lay_out(planned, record, _, _) returned edition {
         edition.front == now.front and identical(planned, plan) and identical(record, result.record)
       }
@@ -139,7 +149,7 @@ pub fn publish(server: Site, plan: Plan, newest: Map<Text, Return>) -> Outcome {
     number = number_after(base)
     Public { record: earlier, links } = read_back(server, plan, base)
     var record = earlier
-    for station, offered in newest { record.enter(station, offered, number) }
+    record.enter_all(newest, number)
 
     edition = pages.lay_out(plan, record, number, links)
     outcome = Outcome { edition: edition.front.edition, record, uploaded: edition.new_pages.size }

@@ -61,6 +61,12 @@ pub fn Site.fetch(self, link: Link) -> web.Response fails Trouble {
 }
 
 pub fn Site.read_page<T: Json + Owned>(self, link: Link) -> T fails Trouble {
+  claim if succeeds {
+    any Site.fetch(_, asked) returned fetched {
+      asked == link and fetched.parse_json<T>() returns page and identical(result, page)
+    }
+  }
+
   response = @fetch(link)
   response.parse_json<T>() catch e { fail trouble(reading(link), e) }
 }

@@ -9,7 +9,8 @@ import system
 import web
 import ./election { Election }
 import ./inbox
-import ./publish { OtherElection, Outcome }
+import ./public_edition { OtherElection }
+import ./publish { Outcome }
 import ./reports
 import ./site { Site, Trouble }
 

@@ -6,6 +6,8 @@ import system
 import web
 import ./pages { Link, Page }
 
+pub const calls_at_once = 8
+
 pub type Site { api: web.Client }
 
 // Why the server couldn't be read or written, in words for the user.

@@ -30,6 +30,14 @@ fn trouble(job: Str, cause: error.Error) -> Trouble {
 
 // Returns none if nothing has been published yet.
 pub fn Site.read_pointer(self) -> Pointer? fails Trouble {
+  // The link and the ETag come from one response, so a switch can't replace what it hasn't read.
+  claim if succeeds and result is some(seen) {
+    last web.Client.request returned answer
+      and answer.header("etag") == some(seen.etag[..])
+      and answer.parse_json<Link>() returns link
+      and link == seen.front
+  }
+
   call = web.Request { headers: [("cache-control", "no-cache")] }
   response = @api.request("/current.json", call) catch e {
     if e.cause is :missing { return none }
@@ -76,7 +84,8 @@ pub fn Site.read_page<T: Json + Owned>(self, link: Link) -> T fails Trouble {
 // ## Writing
 
 fn put(text: Str, headers: [(Str, Str)]) -> web.Request {
-  claim result.headers == headers
+  claim result.method == "PUT" and result.headers == headers
+  claim result.body is :bytes(_, sent) and sent == text.bytes
 
   web.Request { method: "PUT", headers, body: :bytes("application/json", text.bytes) }
 }
@@ -115,6 +124,10 @@ pub fn Site.switch(self, base: Pointer?, front: Link) fails Trouble {
       none => call.headers.has(("if-none-match", "*"))
       some(seen) => call.headers.has(("if-match", seen.etag))
     }
+  }
+
+  claim before web.Client.request(_, _, call) {
+    call.method == "PUT" and call.body is :bytes(_, sent) and json.spells(sent, front)
   }
 
   claim if succeeds { web.Client.request returned _ }

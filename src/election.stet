@@ -16,6 +16,9 @@ pub Plan is Json
 pub type Election { pub readonly plan: Plan, station_ids: Set<Text> }
   // No station is listed twice, whether in one district or in two.
   claim are_distinct(listed_ids(@plan))
+  claim every id: Name {
+    times_listed(@plan, id) == if @station_ids.has(id) { 1 } else { 0 }
+  }
 
 pub type Mistake = no_candidates | repeated_candidate(Text) | repeated_station(Text)
 
@@ -33,7 +36,16 @@ pub spec fn are_distinct(names: [Name]) -> Bool {
   every later in 0..names.size { not names[..later].has(names[later]) }
 }
 
+// How many times the election file lists this station.
+pub spec fn times_listed(plan: Plan, id: Str) -> Int {
+  plan.regions.sum(region => {
+    region.districts.sum(district => district.stations.count(station => station.id == id))
+  })
+}
+
 pub fn listed_ids(plan: Plan) -> List<Name> {
+  claim every id: Name { result.count_of(id) == times_listed(plan, id) }
+
   plan.regions.flat_map(region => {
     region.districts.flat_map(district => district.stations.map(station => station.id))
   })
@@ -62,4 +74,10 @@ pub fn Election.new(take plan: Plan) -> Election {
 
 pub fn parse(contents: [u8]) -> Election { Election(json.decode_strict<Plan>(contents)) }
 
-pub fn Election.has_station(self, id: Str) -> Bool { @station_ids.has(id) }
+pub fn Election.has_station(self, id: Str) -> Bool {
+  claim every listed: Name {
+    if listed == id { result == (times_listed(@plan, listed) == 1) }
+  }
+
+  @station_ids.has(id)
+}

@@ -71,6 +71,9 @@ pub data Outcome { edition: EditionNumber, record: Ledger, uploaded: Int }
 fn edition_of(pointer: Pointer?) -> Int { pointer?.front.edition else 0 }
 
 pub fn publish(server: Site, plan: Plan, newest: Map<Text, Return>) -> Outcome {
+  // An edition shows each station wherever the plan lists it, so this is what counts it once.
+  proved require every id: election.Name { election.times_listed(plan, id) <= 1 }
+
   // The claims of `release` cover every switch.
   claim never uses Site.switch except [release]
 

@@ -10,6 +10,11 @@ pub data Arrival { file: Text, station: Text, value: Return }
 pub data Held { file: Text, problem: Problem }
 pub data Inbox { valid: List<Arrival>, held: List<Held> }
 
+spec fn mentions(inbox: Inbox, file: Str) -> Bool {
+  (any sheet in inbox.valid { sheet.file == file })
+    or any sheet in inbox.held { sheet.file == file }
+}
+
 fn Arrival.key(self) -> (Text, Revision) { (@station, @value.revision) }
 
 // Two sheets that give the same revision of a station, and don't agree.
@@ -51,6 +56,7 @@ fn hold_clashes(arrivals: [Arrival]) -> Inbox {
     arrivals.filter(one => not arrivals.any(other => clash(one, other))),
   )
   claim result.valid.size + result.held.size == arrivals.size
+  claim every sheet in arrivals { mentions(result, sheet.file) }
 
   disputed = disputed_keys(arrivals)
   var inbox = Inbox { valid: [], held: [] }
@@ -96,6 +102,12 @@ pub fn contradicting(valid: [Arrival], public: Ledger) -> List<Held> {
 }
 
 fn read_sheet(election: Election, folder: Path, file: Str) -> Arrival {
+  claim if succeeds {
+    result.file == file and any sheets.check_sheet(_, _) returned checked {
+      checked.station == result.station and identical(checked.value, result.value)
+    }
+  }
+
   contents = io.read("{folder}/{file}") catch e { fail Problem.unreadable(e.unquoted()) }
   checked = sheets.check_sheet(election, contents)
   Arrival { file, station: checked.station, value: checked.value }
@@ -103,8 +115,28 @@ fn read_sheet(election: Election, folder: Path, file: Str) -> Arrival {
 
 // One bad file never holds up the others. This fails only if the folder can't be listed.
 pub fn read_folder(election: Election, folder: Path) -> Inbox {
+  // No sheet goes missing, and none is valid without passing its checks.
+  claim if succeeds {
+    any io.list_names(_) returned files {
+      every file in files { file.starts_with(".") or mentions(result, file) }
+    }
+  }
+
+  claim if succeeds {
+    every sheet in result.valid {
+      any read_sheet(_, _, _) returned passed { identical(passed, sheet) }
+    }
+  }
+
   var arrivals = List<Arrival>(), faulty = List<Held>()
-  for file in io.list_names(folder) {
+  names = io.list_names(folder)
+  for at, file in names {
+    invariant every done in names[..at] {
+      done.starts_with(".")
+        or (any sheet in arrivals { sheet.file == done })
+        or any sheet in faulty { sheet.file == done }
+    }
+
     if file.starts_with(".") { continue }  // A sheet that's still being copied in can hide here.
 
     arrival = read_sheet(election, folder, file) catch problem {
@@ -116,6 +148,10 @@ pub fn read_folder(election: Election, folder: Path) -> Inbox {
   }
 
   var inbox = hold_clashes(arrivals)
+  spec sorted = inbox
+  spec unread = faulty
   inbox.held.append(faulty)
+  prove every sheet in unread { mentions(inbox, sheet.file) }
+  prove every sheet in arrivals { mentions(sorted, sheet.file) and mentions(inbox, sheet.file) }
   inbox
 }

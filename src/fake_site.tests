@@ -92,6 +92,14 @@ pub fn FakeSite.deliver_delayed(edit self) -> List<Int> {
   delayed.map(request => @serve(request).status)
 }
 
+// The pages stay, but nothing is public any more.
+pub fn FakeSite.lose_pointer(edit self) {
+  _ = @files.swap_remove("current.json")
+  @edition = 0
+  @stations = []
+  @corrections = []
+}
+
 fn FakeSite.serve(edit self, request: PeerRequest) -> FakeResponse {
   if request.header("authorization") != "Bearer test-token" { return FakeResponse { status: 401 } }
 

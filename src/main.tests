@@ -143,6 +143,26 @@ test "the public and the center are told why each correction was made, in later 
   })
 }
 
+test "a recount is logged even if its figures are the same" {
+  at_the_center(() => {
+    _ = run_tool()
+    write_file("sheets/h1-recount", sheet("H1", 2, 40, 30))
+    expect run_tool().exit_code == 0 and Peers.log() == ["#1 in edition 2: H1 1 to 2"]
+  })
+}
+
+test "sheets that disagree about a public revision are held, and it stays public" {
+  at_the_center(() => {
+    _ = run_tool()
+    write_file("sheets/h1-again", sheet("H1", 1, 30, 40))
+    expect run_tool().exit_code == 1 and Peers.results() == ["H1 tally 1: 40-30"]
+    expect report_rows("held.csv") == [
+      "h1 | another sheet gives a different revision 1 of H1",
+      "h1-again | another sheet gives a different revision 1 of H1",
+    ]
+  })
+}
+
 test "a corrections log that's lost is made again from the public one" {
   at_the_center(() => {
     _ = run_tool()
@@ -162,6 +182,16 @@ test "a report that can't be saved is an error, though the edition is out" {
     run = run_tool()
     expect run.exit_code == 4 and run.stderr.contains("can't save the reports")
     expect run.stdout == "Published edition 1, with 7 new pages.\n"
+  })
+}
+
+test "if both the server and the reports fail, the user is told of both" {
+  at_the_center(() => {
+    set_peer("results", :status(403))
+    write_file("reports/held.csv/in-the-way", "")
+    run = run_tool()
+    expect run.exit_code == 3
+    expect run.stderr.contains("can't save the reports") and run.stderr.contains("403")
   })
 }
 
@@ -186,6 +216,14 @@ test "an election file that's missing or wrong is refused" {
       exit_code: 2,
       stderr: "publish-results: the election file is wrong: the station H1 is listed twice\n",
     }
+  })
+}
+
+test "the token isn't sent in the clear to another machine" {
+  settings: [Str] = ["RESULTS_URL=http://results.example", "RESULTS_TOKEN=test-token"]
+  scenarios.run(main, autostart: false, settings: settings, () => {
+    run = run_tool()
+    expect run.exit_code == 2 and run.stderr.contains("can only be sent to an https address")
   })
 }
 
@@ -293,6 +331,29 @@ test "nothing is built on a public page that's been altered or lost" {
     write_file("sheets/d1", sheet("D1", 1, 5, 60))
     run = run_tool()
     expect run.exit_code == 3 and run.stderr.contains("can't read the page") and Peers.edition == 1
+  })
+}
+
+test "if the pointer is lost, the editions begin again at 1" {
+  at_the_center(() => {
+    _ = run_tool()
+    write_file("sheets/d1", sheet("D1", 1, 5, 60))
+    _ = run_tool()
+    Peers.lose_pointer()
+    expect run_tool() == CommandResult { stdout: "Published edition 1, with 7 new pages.\n" }
+    expect Peers.results() == ["H1 tally 1: 40-30", "D1 tally 1: 5-60"]
+  })
+}
+
+test "a request has 30 seconds, and is tried four times" {
+  at_the_center(() => {
+    set_peer("results", :slow(29s))
+    expect start_command("election.json sheets reports").wait_for_exit(10m) == 0
+
+    set_peer("results", each(:slow(31s), :status(500), :status(429)))
+    since = checkpoint()
+    expect start_command("election.json sheets reports").wait_for_exit(10m) == 3
+    expect since.outgoing_calls("GET").size == 4
   })
 }
 

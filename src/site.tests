@@ -56,6 +56,13 @@ test "a page is read only if it matches its link" {
   }
 }
 
+test "a page is read past any cache, which could hide that it's lost or that it has arrived" {
+  page = harbor()
+  var http = FakeHttp { replies: [reply(200, page.text)] }
+  with Http = edit http { _ = fake_site().fetch(page.link) }
+  expect http.sent[0].header("cache-control") == "no-cache"
+}
+
 test "an upload goes under its edition and its hash, and is tried again after an error" {
   page = harbor()
   var http = FakeHttp { replies: [reply(500), reply(201)] }

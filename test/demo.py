@@ -48,9 +48,11 @@ assert [(row["number"], row["station"]) for row in report("corrections.csv")] ==
     ("2", "H1"),
 ]
 
-# The old sheets can't undo the corrections, and a pipe that nobody writes to can't stall the run.
+# The old sheets can't undo the corrections, a pipe that nobody writes to can't stall the run, and
+# a link can't bring in a sheet from outside the folder.
 shutil.copytree(DEMO / "sheets", "sheets")
 os.mkfifo("sheets/pipe")
+os.symlink(DEMO / "later" / "h1-recount.json", "sheets/link")
 assert publish("sheets") == 1
 assert national_votes() == {"Ash": 385, "Birch": 405}
-assert [row["file"] for row in report("held.csv")] == ["m1.json", "pipe"]
+assert [row["file"] for row in report("held.csv")] == ["link", "m1.json", "pipe"]

@@ -94,6 +94,18 @@ pub fn read_back(server: Site, plan: Plan, pointer: Pointer?) -> Public {
   log = server.read_page<CorrectionsPage>(front.corrections)
   record = Ledger.restore(by_station, log.corrections)
     else fail Trouble { message: "the public corrections log isn't numbered in order" }
+
+  // The proof goes up a level at a time. Without these steps it's near the prover's limit.
+  prove every link in district_links { has_read_district(link, record) }
+  prove every region in regions {
+    every row in region.districts {
+      district_links.has(row.page) and has_read_district(row.page, record)
+    }
+  }
+
+  prove every link in region_links { has_read_region(link, record) }
+  prove every row in front.regions { has_read_region(row.page, record) }
+
   Public { record, links: region_links + district_links + [front.corrections, seen.front] }
 }
 

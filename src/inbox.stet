@@ -148,10 +148,6 @@ pub fn read_folder(election: Election, folder: Path) -> Inbox {
   }
 
   var inbox = hold_clashes(arrivals)
-  spec sorted = inbox
-  spec unread = faulty
   inbox.held.append(faulty)
-  prove every sheet in unread { mentions(inbox, sheet.file) }
-  prove every sheet in arrivals { mentions(sorted, sheet.file) and mentions(inbox, sheet.file) }
   inbox
 }

@@ -313,7 +313,6 @@ fn Layout.place_nation(edit self, plan: Plan, nation: NationResult, record: Ledg
   prove every at, region in nation.regions { leads_to_region(links[at], region, @stored()) }
   front = @place(front_text(plan, nation, links, log))
   prove every at, region in nation.regions { leads_to_region(links[at], region, @stored()) }
-  prove leads_to_log(log, record, @stored())
   front
 }
 

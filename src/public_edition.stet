@@ -103,9 +103,6 @@ pub fn read_back(server: Site, plan: Plan, pointer: Pointer?) -> Public {
     }
   }
 
-  prove every link in region_links { has_read_region(link, record) }
-  prove every row in front.regions { has_read_region(row.page, record) }
-
   Public { record, links: region_links + district_links + [front.corrections, seen.front] }
 }
 

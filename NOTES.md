@@ -6,7 +6,7 @@
 - **What is the results server?** The spec names no API. Here it's any HTTP file store with conditional PUT, and the pages are JSON, for a site or a broadcaster to draw.
 
 ## Rules that must always hold
-1. In every public edition, each total is the exact sum of the stations beneath it, and each station is counted once.
+1. In every public edition, each total is the exact sum of the stations beneath it, and each station is counted once. Every figure is shown under its own station's, district's or region's name.
 2. A sheet with more votes than ballots issued, or whose figures don't add up, is never published, and is listed for inspection.
 3. Each station shows its newest valid revision, whatever order the sheets came in.
 4. The public never goes back: not to an older edition, and not to an older revision of a station, however late a retry or a rival run is.
@@ -27,5 +27,7 @@
 - `held.csv` isn't published, and lists only what's in SHEETS now. If publishing fails it's still saved, but without the sheets that differ from a public result, and `corrections.csv` is left as it was.
 - REPORTS can't be inside SHEETS. Runs that share a REPORTS folder take turns.
 - If a page of the public edition is missing or altered, nothing more is published until it's put back. If the pointer is missing, the next edition is number 1.
+- A page has arrived only once it has been read back, and a switch is made only once the pointer has. If the server accepts either and doesn't show it at once, the run ends with 3, and can be run again.
+- If another run overtakes an edition before its pointer is read back, the run reports that later edition.
 - Pages are never deleted, including those of an edition that never went public.
 - Each request has 30 seconds, and is tried up to four times.

@@ -42,36 +42,57 @@ curl -s $RESULTS_URL/current.json  # edition 2
 | 3 | The server failed. The public has a whole edition, which may or may not be the new one, so run it again |
 | 4 | The reports couldn't be saved. The output says whether an edition was published |
 
-The server is any HTTP file store that takes GET and PUT, obeys `If-Match` and `If-None-Match`, and
-gives a file a new strong ETag whenever it changes. `/current.json` holds a link, such as
-`{"edition": 2, "sha256": "1e95…"}`, to the front page at `/editions/2/1e95….json`. That links in the
-same way to the corrections log and the regions, and they link to their districts.
+The server is any HTTP file store that takes GET and PUT, serves a file as soon as it's accepted,
+obeys `If-Match` and `If-None-Match`, and gives a file a new strong ETag whenever it changes.
+`/current.json` holds a link, such as `{"edition": 2, "sha256": "1e95…"}`, to the front page at
+`/editions/2/1e95….json`. That links in the same way to the corrections log and the regions, and they
+link to their districts.
 
 ## What's proved
 
-- **Totals.** Each total that's worked out is the exact sum of the stations beneath it, and each
-  station in the election file is counted once, in its own district. The text of each page adds up.
-  Copying the figures into the pages, and linking those to each other, is only tested.
-- **Arithmetic.** A sheet's figures pass if and only if they add up and fit within the ballots
-  issued, and they pass unchanged. Reading a sheet, checking its sign-off and names, and listing it
-  in `held.csv` are only tested.
-- **Revisions.** Valid sheets that disagree about a revision are left out, and of the rest each
-  station's highest revision is chosen. It replaces the public one only if it's higher.
-- **Corrections.** Each such replacement adds one entry to the log, with the result before and
-  after. The log is numbered from 1 with no gaps, and is only added to. Reading the public results
-  and log back from the server, at the start of each run, is only tested.
-- **The pointer.** It's switched only after the server has accepted every new page, only to a higher
-  edition than the one that was read, and only on the condition that it hasn't changed since.
+- **Sheets.** A sheet that can be read passes if and only if it's signed off, is for a known station
+  and, unless it's an annulment, has a figure for just the candidates, adds up and fits within the
+  ballots issued. Its station, kind, revision, reason, votes, spoiled ballots and ballots issued
+  pass unchanged. Each file in SHEETS, unless its name begins with a dot, ends up valid or held.
+- **Revisions.** Valid sheets that disagree about a revision are held, and of the rest each station's
+  highest revision is chosen.
+- **A whole edition.** The pointer is only switched to an edition in which:
+  - every link leads to a page that this run has fetched from the server, with the right hash;
+  - each row has the name and the figures of the page that it links to;
+  - each station in the election file appears once, in its own district and region, and each of
+    them is under its own name;
+  - each total is the exact sum of the stations beneath it.
+- **Never going back.** That edition has a higher number than the one that was read, and the switch
+  is sent on the condition that the pointer hasn't changed since. The edition that it replaces is of
+  the same election, down to each name, and all of its results and its log are read back. Each
+  station keeps its public result, unless its chosen sheet has a higher revision.
+- **Corrections.** The new log keeps the public one, and gains exactly one entry for each public
+  result that changes, with the result before and after. It's numbered from 1 with no gaps.
+- **Only what changed.** No page that the public edition has already is among the new pages.
+- **Success.** Publishing only succeeds if the pointer, as it was last read, is at the edition that's
+  reported, and that edition has each chosen sheet's revision or a later one.
+
+The proofs stop at the server. They suppose that it keeps a page once it has served it, that it gives
+the public what it gives this command, and that it obeys a condition and changes the pointer's ETag
+with the pointer. They know a page by its SHA-256, so they also suppose that no two pages share one.
+They say when a switch may be made, and not that one ever is.
 
 ## What's checked on every run
 
-Each page of the public edition is still there and matches its hash. Before a switch, the server
-refuses a condition that isn't met. That its ETags change with the pointer is taken on trust.
+Each page of the public edition is still there and matches its hash. Before a switch, so does each
+new page, and the server refuses a condition that isn't met. After it, the pointer has moved.
 
 ## What's only tested
 
-The proofs are about each step, so passing one step's answer to the next is only tested. The whole
-command runs against a fake server, which adds every edition up again and checks the rules in
-[NOTES.md](NOTES.md) at each switch. The tests cover generated nights of sheets, lost replies, late
-switches, two desks at once, kills and disk faults, and that only changed pages are sent. A script
-publishes 100,000 stations over real HTTP, in about 2 seconds and 450 MB for each run.
+- That good sheets do get published, and what the command prints and exits with.
+- Handing each file's contents to the checks, and the chosen sheets on to be published.
+- The addresses of the pages and the pointer, that only a 404 means that there's no pointer, and
+  the time limits and retries.
+- Holding a sheet that differs from the public result under the same revision.
+- What `held.csv` and `corrections.csv` say, and that runs which share REPORTS take turns.
+
+The whole command runs against a fake server, which reads every edition as the public would, and
+checks its names, its totals and the rules in [NOTES.md](NOTES.md) at each switch. The tests cover
+generated nights of sheets, lost replies, writes that are accepted and not kept, late switches, two
+desks at once, kills and disk faults. A script publishes 100,000 stations over real HTTP, in 2 to 3
+seconds and up to 460 MB for each run.

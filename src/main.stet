@@ -14,6 +14,9 @@ import ./publish { Outcome }
 import ./reports
 import ./site { Site, Trouble }
 
+// So the claims of `publish` cover every switch that the program makes.
+claim never uses Site.switch except [publish.publish]
+
 // Publishes polling station results to the server at RESULTS_URL, with the token RESULTS_TOKEN.
 data Options {
   election: cli.File,  // the candidates and the polling stations

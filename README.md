@@ -68,7 +68,8 @@ link to their districts.
   station keeps its public result, unless its chosen sheet has a higher revision.
 - **Corrections.** The new log keeps the public one, and gains exactly one entry for each public
   result that changes, with the result before and after. It's numbered from 1 with no gaps.
-- **Only what changed.** No page that the public edition has already is among the new pages.
+- **Only what changed.** No new page is among those that were listed as public. That the list is
+  complete is only tested.
 - **Success.** Publishing only succeeds if the pointer, as it was last read, is at the edition that's
   reported, and that edition has each chosen sheet's revision or a later one.
 
@@ -85,7 +86,8 @@ new page, and the server refuses a condition that isn't met. After it, the point
 ## What's only tested
 
 - That good sheets do get published, and what the command prints and exits with.
-- Handing each file's contents to the checks, and the chosen sheets on to be published.
+- Handing the sheets from step to step: from their files to the checks, to the search for
+  disagreements, to the choice of a revision, and on to be published.
 - The addresses of the pages and the pointer, that only a 404 means that there's no pointer, and
   the time limits and retries.
 - Holding a sheet that differs from the public result under the same revision.

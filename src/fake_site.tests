@@ -92,12 +92,23 @@ pub fn FakeSite.deliver_delayed(edit self) -> List<Int> {
   delayed.map(request => @serve(request).status)
 }
 
-// The pages stay, but nothing is public any more.
-pub fn FakeSite.lose_pointer(edit self) {
-  _ = @files.swap_remove("current.json")
+// Makes the server hold just these files, as when it's restored from a backup.
+pub fn FakeSite.restore(edit self, take backup: Map<Text, Text>) {
+  @files = backup
   @edition = 0
   @stations = []
   @corrections = []
+  pointer = json.decode<Link>(@files.get("current.json") else return) catch e { panic("{e}") }
+  front = @page<Front>(pointer)
+  @edition = pointer.edition
+  @stations = @stations_under(front)
+  @corrections = @page<Log>(front.corrections).corrections
+}
+
+// The pages stay, but nothing is public any more.
+pub fn FakeSite.lose_pointer(edit self) {
+  _ = @files.swap_remove("current.json")
+  @restore(@files)
 }
 
 fn FakeSite.serve(edit self, request: PeerRequest) -> FakeResponse {

@@ -334,14 +334,23 @@ test "nothing is built on a public page that's been altered or lost" {
   })
 }
 
-test "if the pointer is lost, the editions begin again at 1" {
+test "nothing is built on a server that has lost its pointer or gone back, until it's mended" {
   at_the_center(() => {
     _ = run_tool()
-    write_file("sheets/d1", sheet("D1", 1, 5, 60))
+    backup = copy Peers.files
+    write_file("sheets/h1-annulled", annulment("H1", 2))
     _ = run_tool()
-    Peers.lose_pointer()
-    expect run_tool() == CommandResult { stdout: "Published edition 1, with 7 new pages.\n" }
-    expect Peers.results() == ["H1 tally 1: 40-30", "D1 tally 1: 5-60"]
+    remove_file("sheets/h1-annulled")
+    (intact, logged) = (copy Peers.files, report_rows("corrections.csv"))
+
+    if each(true, false) { Peers.lose_pointer() } else { Peers.restore(backup) }
+    if each(true, false) { write_file("sheets/d1", sheet("D1", 1, 5, 60)) }
+    since = checkpoint()
+    expect run_tool().exit_code == 3 and since.outgoing_calls("PUT").is_empty()
+    expect report_rows("corrections.csv") == logged
+
+    Peers.restore(intact)
+    expect run_tool().exit_code == 0 and Peers.results()[0] == "H1 annulment 2"
   })
 }
 

@@ -235,3 +235,30 @@ pub fn FakeSite.log(self) -> List<Text> {
 
 // The reason that the public is given for each correction.
 pub fn FakeSite.reasons(self) -> List<Text> { @corrections.map(c => c.now.reason else "") }
+
+// All that the public could see at one time.
+pub type View {
+  pointer: Text? = none,
+  edition: Int = 0,
+  stations: List<Station> = [],
+  corrections: List<Correction> = [],
+}
+
+pub fn View.blank() -> View { View {} }
+
+pub fn FakeSite.view(self) -> View {
+  pointer = @files.get("current.json")
+  View { pointer, edition: @edition, stations: @stations, corrections: @corrections }
+}
+
+// Whether someone who saw `earlier` would find that the night has only gone forward since.
+pub fn View.goes_on_from(self, earlier: View) -> Bool {
+  if @edition <= earlier.edition { return @pointer == earlier.pointer }
+
+  @corrections.first_items(earlier.corrections.size) == earlier.corrections
+    and earlier.stations.all(before => {
+      was = before.latest else return true
+      now = @stations.first_where(station => station.id == before.id)?.latest else return false
+      now == was or now.revision > was.revision
+    })
+}

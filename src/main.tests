@@ -6,7 +6,7 @@ import server/scenarios {
   remove_file, run_command, set_disk_fault, set_peer, set_peer_behavior, start_command, wait,
   wait_for, write_file,
 }
-import ./fake_site { FakeSite, Loss }
+import ./fake_site { FakeSite, Loss, View }
 import ./samples { annulment, election_json, sheet, with_reason }
 
 with scenarios
@@ -549,4 +549,55 @@ test "the public has each station's newest valid sheet, and the rest are listed"
       expect report_rows("corrections.csv").size == Peers.log().size
     }
   })
+}
+
+// ## Any night on a server that forgets
+
+type Desk = Int where 0 <= it <= 1
+type Backup = Int where 0 <= it <= 11
+
+type Turn = sends(Desk, Place, FewRevisions, is_annulment: Bool) | restored(Backup) | pointer_lost
+type Turns = List<Turn> where it.size <= 12
+
+fn play(turns: [Turn]) {
+  at_the_center(() => {
+    var seen = [View.blank(), View.blank()], backups: List<Map<Text, Text>> = [Map()]
+    for turn in turns {
+      match turn {
+        :pointer_lost => Peers.lose_pointer()
+        :restored(backup) => Peers.restore(backups[backup % backups.size])
+        :sends(desk, place, revision, is_annulment) => {
+          paper = Paper { place, revision, is_annulment, ash: 4, birch: 3 }
+          write_file("desk{desk}/sheet", paper.contents())
+          (files, logged) = (copy Peers.files, read_file("reports{desk}/corrections.csv"))
+          is_intact = Peers.view().goes_on_from(seen[desk])
+
+          run = run_command("election.json desk{desk} reports{desk}")
+          if is_intact {
+            expect run.exit_code is 0 | 1 and Peers.view().goes_on_from(seen[desk])
+            seen[desk] = Peers.view()
+            backups.push(Peers.files)
+          } else {
+            expect run.exit_code == 3 and Peers.files == files
+            expect read_file("reports{desk}/corrections.csv") == logged
+          }
+        }
+      }
+    }
+  })
+}
+
+test "a desk publishes if and only if the public still has all that it has seen" (turns: Turns) {
+  play(turns)
+}
+
+test "a higher edition number doesn't hide that another desk began again" {
+  lost: List<Turn> = each(
+    [:sends(0, :h1, 1, false)],                           // a result
+    [:sends(0, :m1, 2, false)],                           // a recount's figures
+    [:sends(0, :d1, 3, false)],                           // a revision
+    [:sends(0, :m1, 1, false), :sends(0, :m1, 2, true)],  // a correction
+  )
+  again: List<Turn> = [:sends(1, :m1, 2, true), :sends(1, :d1, 1, false), :sends(1, :h2, 1, false)]
+  play(lost + [Turn.pointer_lost] + again + [Turn.sends(0, :h2, 2, false)])
 }

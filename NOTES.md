@@ -4,6 +4,7 @@
 - **Can a recount undo an annulment?** The spec doesn't say what makes a revision "the valid" one. Here the highest revision that passes its checks wins, whatever its kind, so it can.
 - **Can the election change during the night?** Here it can't: once an edition is public, a run whose election file differs, even by a name, is refused. Moving or dropping a station would change totals with no correction to explain it.
 - **What is the results server?** The spec names no API. Here it's any HTTP file store with conditional PUT, and the pages are JSON, for a site or a broadcaster to draw.
+- **What should happen when the server loses an edition?** Here a desk that has reported it stops until someone puts it back, and doesn't repair the server itself, because another desk may have published a later one. A desk that never saw it can't tell, and carries on from what's left, so rules 4 and 6 then rest on the server.
 
 ## Rules that must always hold
 1. In every public edition, each total is the exact sum of the stations beneath it, and each station is counted once. Every figure is shown under its own station's, district's or region's name.
@@ -26,7 +27,8 @@
 - In SHEETS, a name that begins with a dot is skipped, so a sheet can be copied in under one and then renamed. Anything else that can't be read as a sheet is held, including a folder or a link that leads outside.
 - `held.csv` isn't published, and lists only what's in SHEETS now. If publishing fails it's still saved, but without the sheets that differ from a public result, and `corrections.csv` is left as it was.
 - REPORTS can't be inside SHEETS. Runs that share a REPORTS folder take turns.
-- If a page of the public edition is missing or altered, nothing more is published until it's put back. If the pointer is missing, the next edition is number 1.
+- If a page of the public edition is missing or altered, nothing more is published until it's put back.
+- A desk whose REPORTS has no `published.json` takes the server as it finds it, and if the pointer is missing, begins at edition 1.
 - A page has arrived only once it has been read back, and a switch is made only once the pointer has. If the server accepts either and doesn't show it at once, the run ends with 3, and can be run again.
 - If another run overtakes an edition before its pointer is read back, the run reports that later edition.
 - Pages are never deleted, including those of an edition that never went public.

@@ -11,6 +11,7 @@ pointer. Run it whenever sheets arrive. It's always safe to run again, even from
 stet build -o tmp/publish-results
 python3 demo/server.py 8080 &    # a results server, which stops after ten minutes
 sleep 1
+rm -rf tmp/reports               # an earlier try's, since this server starts empty
 export RESULTS_URL=http://127.0.0.1:8080 RESULTS_TOKEN=demo
 
 tmp/publish-results demo/election.json demo/sheets tmp/reports
@@ -31,15 +32,18 @@ curl -s $RESULTS_URL/current.json  # edition 2
   [recount](demo/later/h1-recount.json) or an [annulment](demo/later/d1-annulment.json). The votes
   and the spoiled ballots must add up to `ballots_cast`, which can't be more than `ballots_issued`.
   To change a result, send a sheet with a higher `revision`.
-- **REPORTS** is the folder that gets `held.csv` and `corrections.csv`.
+- **REPORTS** is the folder that gets `held.csv` and `corrections.csv`. Keep it all night, since it
+  also gets `published.json`, a copy of the last edition that was reported. If the server goes back
+  on that edition, runs end with 3 until it's put back. The copy's `front` is what the pointer held.
+  To go on without that edition, as after a rehearsal, move the copy away or use a new folder.
 - **RESULTS_URL** is an https address, or one on this machine. **RESULTS_TOKEN** is its bearer token.
 
 | Exit code | Meaning |
 |-|-|
 | 0 | Every sheet is valid, and the public is up to date |
 | 1 | The public is up to date, but some sheets are held |
-| 2 | An argument, a setting or the election file is wrong |
-| 3 | The server failed. The public has a whole edition, which may or may not be the new one, so run it again |
+| 2 | An argument, a setting, the election file or `published.json` is wrong |
+| 3 | The server failed, and the new edition may or may not be public. Run it again, once you've put back anything that the message says is lost |
 | 4 | The reports couldn't be saved. The output says whether an edition was published |
 
 The server is any HTTP file store that takes GET and PUT, serves a file as soon as it's accepted,
@@ -66,6 +70,9 @@ link to their districts.
   is sent on the condition that the pointer hasn't changed since. The edition that it replaces is of
   the same election, down to each name, and all of its results and its log are read back. Each
   station keeps its public result, unless its chosen sheet has a higher revision.
+- **A server that forgets.** An edition is only switched to, or reported, if it's the one in
+  `published.json` or has a higher number, has each of that one's results or a later revision, and
+  begins its log with all of that one's.
 - **Corrections.** The new log keeps the public one, and gains exactly one entry for each public
   result that changes, with the result before and after. It's numbered from 1 with no gaps.
 - **Only what changed.** No new page is among those that were listed as public. That the list is
@@ -91,10 +98,11 @@ new page, and the server refuses a condition that isn't met. After it, the point
 - The addresses of the pages and the pointer, that only a 404 means that there's no pointer, and
   the time limits and retries.
 - Holding a sheet that differs from the public result under the same revision.
+- Saving `published.json`, and reading it in the next run.
 - What `held.csv` and `corrections.csv` say, and that runs which share REPORTS take turns.
 
 The whole command runs against a fake server, which reads every edition as the public would, and
 checks its names, its totals and the rules in [NOTES.md](NOTES.md) at each switch. The tests cover
 generated nights of sheets, lost replies, writes that are accepted and not kept, late switches, two
-desks at once, kills and disk faults. A script publishes 100,000 stations over real HTTP, in 2 to 3
-seconds and up to 460 MB for each run.
+desks at once, a server that loses editions, kills and disk faults. A script publishes 100,000
+stations over real HTTP, in 2 to 3 seconds and up to 600 MB for each run.

@@ -25,6 +25,8 @@ pub type Ledger {
   // The log is only added to.
   claim every method { extends(old @corrections, @corrections) }
 
+pub Ledger is Json
+
 spec fn extends(earlier: [Correction], later: [Correction]) -> Bool {
   earlier.size <= later.size
     and every at, correction in earlier { identical(later[at], correction) }
@@ -134,6 +136,14 @@ pub fn Ledger.enter_all(edit self, offers: Map<Text, Return>, edition: EditionNu
 
     @enter(station, offered, edition)
   }
+}
+
+// Whether this has each of `earlier`'s returns or a later revision, and begins with all of its log.
+pub fn Ledger.keeps_all_of(self, earlier: Ledger) -> Bool {
+  @corrections.first_items(earlier.corrections.size) == earlier.corrections
+    and earlier.returns.all((station, was) => {
+      @returns.get(station) is some(now) and (now.revision > was.revision or now == was)
+    })
 }
 
 // Whether the public has this revision of the station already, but with something else in it.

@@ -1,15 +1,17 @@
 // publish-results ELECTION SHEETS REPORTS
 //
 // Publishes the valid sheets in the folder SHEETS, and saves held.csv and corrections.csv in the
-// folder REPORTS. RESULTS_URL says where the results server is, and RESULTS_TOKEN is its token.
+// folder REPORTS, with a copy of the edition in published.json. RESULTS_URL says where the results
+// server is, and RESULTS_TOKEN is its token.
 import cli
 import client
 import io
+import json
 import system
 import web
 import ./election { Election }
 import ./inbox
-import ./public_edition { OtherElection }
+import ./public_edition { OtherElection, SetBack, Snapshot }
 import ./publish { Outcome }
 import ./reports
 import ./site { Site, Trouble }
@@ -42,12 +44,27 @@ fn connect() -> Site {
   }
 }
 
-fn send(server: Site, chosen: Election, arrived: inbox.Inbox) -> Outcome {
+// Only a missing file means that this desk has seen no edition.
+fn read_last_seen(file: Path) -> Snapshot? {
+  contents = io.read(file) catch e {
+    if e.reason is :missing { return none }
+    fail Failure.bad_input("{e}")
+  }
+
+  json.decode<Snapshot>(contents) catch e { fail Failure.bad_input("{file} is damaged: {e}") }
+}
+
+fn send(server: Site, chosen: Election, arrived: inbox.Inbox, last_seen: Snapshot?) -> Outcome {
   newest = inbox.newest_by_station(arrived.valid)
   with Http = client.new_pool(quiet: true) {
-    publish.publish(server, chosen.plan, newest) catch e {
+    publish.publish(server, chosen.plan, newest, last_seen) catch e {
       match e {
         Trouble(trouble) => fail Failure.server(trouble.message)
+        SetBack(lost) => fail Failure.server(
+          "the server has gone back on edition {lost.front.edition}, whose front page is "
+            + "{lost.front.sha256}: put it back, or move published.json out of REPORTS to go on "
+            + "without it"
+        )
         OtherElection(public) =>
           fail Failure.bad_input("the election file isn't the one that's public as {public.name}")
       }
@@ -56,8 +73,9 @@ fn send(server: Site, chosen: Election, arrived: inbox.Inbox) -> Outcome {
 }
 
 fn summary(outcome: Outcome) -> Text {
-  if outcome.uploaded == 0 { return "Edition {outcome.edition} is up to date." }
-  "Published edition {outcome.edition}, with {outcome.uploaded} new pages."
+  edition = outcome.public.front.edition
+  if outcome.uploaded == 0 { return "Edition {edition} is up to date." }
+  "Published edition {edition}, with {outcome.uploaded} new pages."
 }
 
 // Runs that share this folder take turns, so a slow one can't replace newer reports with its own.
@@ -78,20 +96,26 @@ fn run(options: Options) -> u8 {
   chosen = read_election(options.election.path())
   folder = options.reports.path()
   _lock = lock_reports(folder, options.sheets.path())
+  last_seen = read_last_seen("{folder}/published.json")
   arrived = inbox.read_folder(chosen, options.sheets.path()) catch e {
     fail Failure.bad_input("{e}")
   }
 
-  outcome = send(server, chosen, arrived) catch failure {
+  outcome = send(server, chosen, arrived, last_seen) catch failure {
     // The inspectors needn't wait for the server to come back.
     save_report("{folder}/held.csv", reports.held_list(arrived.held)) catch e { _ = report(e) }
     fail failure
   }
 
   Console.print(summary(outcome))
-  held = arrived.held + inbox.contradicting(arrived.valid, outcome.record)
+  public = outcome.public
+  if last_seen?.front != public.front {
+    save_report("{folder}/published.json", json.encode(public))
+  }
+
+  held = arrived.held + inbox.contradicting(arrived.valid, public.record)
   save_report("{folder}/held.csv", reports.held_list(held))
-  save_report("{folder}/corrections.csv", reports.corrections_log(outcome.record.corrections))
+  save_report("{folder}/corrections.csv", reports.corrections_log(public.record.corrections))
   if held.is_empty() { return 0 }
 
   Console.print("Held {held.size.with_noun("sheet", "sheets")} for inspection: see held.csv.")

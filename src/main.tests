@@ -354,6 +354,32 @@ test "nothing is built on a server that has lost its pointer or gone back, until
   })
 }
 
+test "a desk is told what the server has lost, and can choose to begin again" {
+  at_the_center(() => {
+    _ = run_tool()
+    front = Peers.files.get("current.json") else panic("there's no pointer")
+    Peers.restore(Map())
+    expect run_tool() == CommandResult {
+      exit_code: 3,
+      stderr: "publish-results: the server has gone back on edition 1, whose front page is "
+        + "{json.parse(front).at("sha256").text()}: put it back, or move published.json out of "
+        + "REPORTS to go on without it\n",
+    }
+
+    remove_file("reports/published.json")
+    expect run_tool() == CommandResult { stdout: "Published edition 1, with 7 new pages.\n" }
+  })
+}
+
+test "a damaged copy of the last edition isn't taken for a missing one" {
+  at_the_center(() => {
+    write_file("reports/published.json", each("", "\{\}"))
+    run = run_tool()
+    expect run.exit_code == 2 and run.stderr.contains("published.json is damaged")
+    expect Peers.edition == 0
+  })
+}
+
 test "a request has 30 seconds, and is tried four times" {
   at_the_center(() => {
     set_peer("results", :slow(29s))

@@ -1,5 +1,5 @@
 // Reads the public edition back from the server, so that a run can build on it.
-import json
+import json { Json }
 import tasks
 import ./election { Plan }
 import ./ledger { Ledger }
@@ -12,6 +12,20 @@ pub data OtherElection { name: Text }
 
 // What an edition says, and a link to each of its pages.
 pub data Public { record: Ledger, links: List<Link> }
+
+// An edition that has been public. A desk saves the last one that it saw, because a server that has
+// lost its pointer, or been restored from a backup, looks just like one from earlier in the night.
+pub data Snapshot { front: Link, record: Ledger }
+
+pub Snapshot is Json { is_saved = true }
+
+// The server has gone back on the edition that begins at `front`.
+pub data SetBack { front: Link }
+
+// Whether the edition at `front`, which says what `record` does, is this one or carries it on.
+pub fn Snapshot.leads_to(self, front: Link, record: Ledger) -> Bool {
+  (front == @front or front.edition > @front.edition) and record.keeps_all_of(@record)
+}
 
 // The server has given this run each of these pages, with the right hash.
 pub spec fn are_on_server(links: [Link]) -> Bool {
@@ -106,7 +120,7 @@ pub fn read_back(server: Site, plan: Plan, pointer: Pointer?) -> Public {
   Public { record, links: region_links + district_links + [front.corrections, seen.front] }
 }
 
-fn read_pages<T: json.Json + Owned>(server: Site, links: [Link]) -> List<T> {
+fn read_pages<T: Json + Owned>(server: Site, links: [Link]) -> List<T> {
   claim if succeeds { are_on_server(links) }
   claim if succeeds {
     result.size == links.size and every at, link in links {

@@ -1,10 +1,10 @@
-// Brings the public up to date. A run keeps nothing for the next one: it reads the public edition
-// back from the server and builds on that, so it can be stopped at any point and run again.
+// Brings the public up to date. A run reads the public edition back from the server and builds on
+// that, so it can be stopped at any point and run again.
 import tasks
 import ./election { Plan }
 import ./ledger { EditionNumber, Ledger }
 import ./pages { Edition, Link, Page }
-import ./public_edition { Public, are_on_server, read_back }
+import ./public_edition { Public, SetBack, Snapshot, are_on_server, read_back }
 import ./sheets { Return }
 import ./site { Pointer, Site, Trouble, calls_at_once }
 
@@ -65,12 +65,18 @@ fn release(server: Site, base: Pointer?, edition: Edition) {
   }
 }
 
-// The edition that's public, what it says, and how many pages it took to make it so.
-pub data Outcome { edition: EditionNumber, record: Ledger, uploaded: Int }
+// The edition that's public, and how many pages it took to make it so.
+pub data Outcome { public: Snapshot, uploaded: Int }
 
 fn edition_of(pointer: Pointer?) -> Int { pointer?.front.edition else 0 }
 
-pub fn publish(server: Site, plan: Plan, newest: Map<Text, Return>) -> Outcome {
+// `last_seen` is the edition that this desk last reported, if it has reported any.
+pub fn publish(
+  server: Site,
+  plan: Plan,
+  newest: Map<Text, Return>,
+  last_seen: Snapshot?,
+) -> Outcome {
   // An edition shows each station wherever the plan lists it, so this is what counts it once.
   proved require every id: election.Name { election.times_listed(plan, id) <= 1 }
 
@@ -84,19 +90,28 @@ pub fn publish(server: Site, plan: Plan, newest: Map<Text, Return>) -> Outcome {
       pointer == replaced and any record: Ledger {
         ledger.follows(record, public.record, newest, front.edition)
           and is_whole(front, plan, record)
+          and if last_seen is some(known) { known.leads_to(front, record) }
       }
     }
+  }
+
+  // Whatever the server has lost, the desk never reports less than it did before.
+  claim if succeeds and last_seen is some(known) {
+    known.leads_to(result.public.front, result.public.record)
   }
 
   // A run only succeeds once it has seen the pointer at the edition that it reports.
   claim if succeeds {
     last Site.read_pointer returned some(now)
-      and now.front.edition == result.edition
+      and now.front == result.public.front
       and (every station, offered in newest {
-        result.record.returns.get(station) is some(shown) and shown.revision >= offered.revision
+        result.public.record.returns.get(station) is some(shown)
+          and shown.revision >= offered.revision
       })
       and any pages.lay_out(planned, record, _, _) returned edition {
-        edition.front == now.front and identical(planned, plan) and identical(record, result.record)
+        edition.front == now.front
+          and identical(planned, plan)
+          and identical(record, result.public.record)
       }
   }
 
@@ -106,11 +121,16 @@ pub fn publish(server: Site, plan: Plan, newest: Map<Text, Return>) -> Outcome {
 
     number = number_after(base)
     Public { record: earlier, links } = read_back(server, plan, base)
+    if last_seen is some(known) and not (base is some(at) and known.leads_to(at.front, earlier)) {
+      fail SetBack { front: known.front }
+    }
+
     var record = earlier
     record.enter_all(newest, number)
 
     edition = pages.lay_out(plan, record, number, links)
-    outcome = Outcome { edition: edition.front.edition, record, uploaded: edition.new_pages.size }
+    public = Snapshot { front: edition.front, record }
+    outcome = Outcome { public, uploaded: edition.new_pages.size }
     if base?.front == edition.front { return outcome }
     if edition.front.edition != number { panic("the front page has another page's hash") }
 

@@ -59,6 +59,7 @@ pub data Loss { text: Text, status: Int, keeps_half: Bool = false }
 pub shared type FakeSite {
   pub files: Map<Text, Text> = Map(),
   pub obeys_conditions: Bool = true,
+  pub stuck_etag: Text? = none,  // the pointer's ETag, whatever it holds
   pub is_delaying_switches: Bool = false,
   pub switch_replies_to_drop: Int = 0,
   pub edition: Int = 0,
@@ -115,7 +116,7 @@ fn FakeSite.serve(edit self, request: PeerRequest) -> FakeResponse {
   if request.header("authorization") != "Bearer test-token" { return FakeResponse { status: 401 } }
 
   path = request.route[1..].join("/")
-  etag = if path == "current.json" { "\"{@edition}\"" } else { `"page"` }
+  etag = if path == "current.json" { (@stuck_etag else "\"{@edition}\"") } else { `"page"` }
   if request.route[0] == "GET" {
     body = @files.get(path) else return FakeResponse { status: 404 }
     return FakeResponse { headers: [("etag", etag)], body }

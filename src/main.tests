@@ -322,6 +322,19 @@ test "nothing is switched on a server that ignores conditions" {
   })
 }
 
+test "a switch that leaves the pointer's ETag as it was isn't reported as safe" {
+  at_the_center(() => {
+    Peers.stuck_etag = `"one second, 89 bytes"`
+    _ = run_tool()
+    write_file("sheets/h1-recount", sheet("H1", 2, 39, 31))
+    expect run_tool() == CommandResult {
+      exit_code: 3,
+      stderr: "publish-results: the server kept the pointer's ETag when the pointer moved to "
+        + "edition 2, so a late switch could undo that edition\n",
+    }
+  })
+}
+
 test "nothing is built on a public page that's been altered or lost" {
   at_the_center(() => {
     _ = run_tool()

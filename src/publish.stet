@@ -18,6 +18,18 @@ spec fn is_whole(front: Link, plan: Plan, record: Ledger) -> Bool {
   }
 }
 
+// This run has seen a pointer that doesn't meet the condition of a switch from `base`.
+spec fn is_superseded(base: Pointer?) -> Bool {
+  any Site.read_pointer returned seen {
+    seen is some(now) and if base is some(was) { now.etag != was.etag }
+  }
+}
+
+spec fn every_switch_is_superseded() -> Bool {
+  (after Site.switch(_, replaced, _) returned _ { is_superseded(replaced) })
+    and after Site.switch(_, replaced, _) failed _ { is_superseded(replaced) }
+}
+
 fn number_after(base: Pointer?) -> EditionNumber {
   seen = base else return 1
   seen.front.edition.checked_add(1) else fail Trouble { message: "there's no next edition number" }
@@ -99,6 +111,9 @@ pub fn publish(
   claim if succeeds and last_seen is some(known) {
     known.leads_to(result.public.front, result.public.record)
   }
+
+  // A copy of a switch may still be on its way, so a run only succeeds if it can do no harm.
+  claim if succeeds { every_switch_is_superseded() }
 
   // A run only succeeds once it has seen the pointer at the edition that it reports.
   claim if succeeds {

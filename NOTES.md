@@ -30,6 +30,7 @@
 - If a page of the public edition is missing or altered, nothing more is published until it's put back.
 - A desk whose REPORTS has no `published.json` takes the server as it finds it, and if the pointer is missing, begins at edition 1.
 - A page has arrived only once it has been read back, and a switch is made only once the pointer has. If the server accepts either and doesn't show it at once, the run ends with 3, and can be run again.
+- If a switch leaves the pointer's ETag as it was, the run ends with 3. The edition is public by then, and later runs build on it.
 - If another run overtakes an edition before its pointer is read back, the run reports that later edition.
 - Pages are never deleted, including those of an edition that never went public.
 - Each request has 30 seconds, and is tried up to four times.

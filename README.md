@@ -47,7 +47,8 @@ curl -s $RESULTS_URL/current.json  # edition 2
 | 4 | The reports couldn't be saved. The output says whether an edition was published |
 
 The server is any HTTP file store that takes GET and PUT, serves a file as soon as it's accepted,
-obeys `If-Match` and `If-None-Match`, and gives a file a new strong ETag whenever it changes.
+obeys `If-Match` and `If-None-Match`, and gives a file a new strong ETag whenever it changes. An
+ETag that's made from a file's size and the second that it was written isn't enough.
 `/current.json` holds a link, such as `{"edition": 2, "sha256": "1e95…"}`, to the front page at
 `/editions/2/1e95….json`. That links in the same way to the corrections log and the regions, and they
 link to their districts.
@@ -78,17 +79,19 @@ link to their districts.
 - **Only what changed.** No new page is among those that were listed as public. That the list is
   complete is only tested.
 - **Success.** Publishing only succeeds if the pointer, as it was last read, is at the edition that's
-  reported, and that edition has each chosen sheet's revision or a later one.
+  reported, and that edition has each chosen sheet's revision or a later one. After each switch, the
+  run has seen a pointer that doesn't meet its condition, so a late copy of it would be refused.
 
 The proofs stop at the server. They suppose that it keeps a page once it has served it, that it gives
-the public what it gives this command, and that it obeys a condition and changes the pointer's ETag
-with the pointer. They know a page by its SHA-256, so they also suppose that no two pages share one.
+the public what it gives this command, that it obeys a condition, and that it never goes back to an
+earlier ETag. They know a page by its SHA-256, so they also suppose that no two pages share one.
 They say when a switch may be made, and not that one ever is.
 
 ## What's checked on every run
 
 Each page of the public edition is still there and matches its hash. Before a switch, so does each
-new page, and the server refuses a condition that isn't met. After it, the pointer has moved.
+new page, and the server refuses a condition that isn't met. After it, the pointer has moved,
+and has a new ETag.
 
 ## What's only tested
 

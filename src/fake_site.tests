@@ -137,7 +137,11 @@ fn FakeSite.serve(edit self, request: PeerRequest) -> FakeResponse {
   }
 
   if path == "current.json" {
-    @audit(json.decode<Link>(request.body) catch e { panic("{e}") })
+    // Under a stuck ETag, the retry of a switch goes through as well, and moves nothing.
+    is_retry = @stuck_etag is not none and @files.get(path) == request.body
+    if not is_retry {
+      @audit(json.decode<Link>(request.body) catch e { panic("{e}") })
+    }
   } else {
     // A page is named by its hash, so it never changes.
     expect path.ends_with("/{codec.hex(sha256.sha256(request.body))}.json")

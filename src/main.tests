@@ -327,6 +327,7 @@ test "a switch that leaves the pointer's ETag as it was isn't reported as safe" 
     Peers.stuck_etag = `"one second, 89 bytes"`
     _ = run_tool()
     write_file("sheets/h1-recount", sheet("H1", 2, 39, 31))
+    Peers.switch_replies_to_drop = each(0, 1)
     expect run_tool() == CommandResult {
       exit_code: 3,
       stderr: "publish-results: the server kept the pointer's ETag when the pointer moved to "

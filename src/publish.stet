@@ -54,6 +54,25 @@ fn confirm_all(server: Site, new_pages: [Page]) {
   _ = tasks.map(new_pages, max_tasks: calls_at_once, page => { _ = server.fetch(page.link) })
 }
 
+// Reads the pointer after a switch from `base`. A server that makes its ETags from a file's size
+// and time can give two pointers the same one, and would then let a late switch through.
+fn read_pointer_after(server: Site, base: Pointer?) -> Pointer? {
+  claim if succeeds { last Site.read_pointer returned seen and seen == result }
+  claim if succeeds and result?.front != base?.front and result is not none { is_superseded(base) }
+
+  pointer = server.read_pointer()
+  if base is some(was)
+      and pointer is some(now)
+      and now.front != was.front
+      and now.etag == was.etag {
+    kept =
+      "the server kept the pointer's ETag when the pointer moved to edition {now.front.edition}"
+    fail Trouble { message: "{kept}, so a late switch could undo that edition" }
+  }
+
+  pointer
+}
+
 fn release(server: Site, base: Pointer?, edition: Edition) {
   proved require if base is some(seen) { edition.front.edition > seen.front.edition }
   claim before Site.switch(_, replaced, front) {
@@ -67,11 +86,13 @@ fn release(server: Site, base: Pointer?, edition: Edition) {
     last Site.read_pointer returned some(now) and now.front == edition.front
   }
 
+  claim if succeeds { every_switch_is_superseded() }
+
   upload_all(server, edition.new_pages)
   confirm_all(server, edition.new_pages)
   server.test_conditions(edition.new_pages.last() else panic("an edition has a front page"), base)
   server.switch(base, edition.front)
-  if server.read_pointer()?.front != edition.front {
+  if read_pointer_after(server, base)?.front != edition.front {
     accepted = "the server accepted the switch to edition {edition.front.edition}"
     fail Trouble { message: "{accepted}, but the pointer doesn't show it" }
   }
@@ -133,6 +154,7 @@ pub fn publish(
   var base = server.read_pointer()
   loop {
     invariant last Site.read_pointer returned seen and seen == base
+    invariant every_switch_is_superseded()
 
     number = number_after(base)
     Public { record: earlier, links } = read_back(server, plan, base)
@@ -151,7 +173,7 @@ pub fn publish(
 
     release(server, base, edition) catch trouble {
       // A reply may have been lost, or another run may have got in first. The pointer says which.
-      now = server.read_pointer() catch _ { fail trouble }
+      now = read_pointer_after(server, base) catch _ { fail trouble }
       if now?.front == edition.front { return outcome }
       if edition_of(now) <= edition_of(base) { fail trouble }
 

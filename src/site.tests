@@ -46,6 +46,14 @@ test "a pointer that's forbidden or damaged isn't taken for a missing one" {
   }
 }
 
+test "no status but 404 means that nothing is published" {
+  status = each(300..600)
+  with Http = FakeHttp { replies: List.filled(4, reply(u16(status))) } {
+    is_missing = (fake_site().read_pointer() is none) catch _ { false }
+    expect is_missing == (status == 404)
+  }
+}
+
 test "a page is read only if it matches its link" {
   page = harbor()
   altered = page.text.replace(`"Ash":0`, `"Ash":9`)

@@ -40,7 +40,7 @@ pub fn Site.read_pointer(self) -> Pointer? fails Trouble {
 
   call = web.Request { headers: [("cache-control", "no-cache")] }
   response = @api.request("/current.json", call) catch e {
-    if e.cause is :missing { return none }
+    if e.code == "404" { return none }  // The cause is :missing for a 410 too.
     fail trouble("read the pointer", e)
   }
 

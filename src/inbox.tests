@@ -50,6 +50,14 @@ test "sheets that disagree about a revision are both held" {
   ]
 }
 
+test "a file of more than 10 MB is held for its size, whatever is in it" {
+  good = sheet("H1", 1, 4, 3)
+  padded = good + " ".repeat(10_000_000 - good.size)
+  inbox = inbox_of([("a", padded), ("b", padded + " ")])
+  expect inbox.chosen() == ["H1 tally 1"]
+  expect inbox.reasons() == ["b: it can't be read: sheets/b: too large"]
+}
+
 test "a hidden file is skipped, and anything else that isn't a sheet is held" {
   inbox = inbox_of([(".part", "\{"), ("folder/a", ""), ("z", sheet("M1", 1, 4, 3))])
   expect inbox.chosen() == ["M1 tally 1"]

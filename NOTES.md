@@ -24,7 +24,7 @@
 - Copies of a sheet count once. Valid sheets that disagree about a station's revision are all held, and if one of them is public already, it stays public.
 - A sheet that differs from the public result, but has its revision, is held.
 - Removing a sheet withdraws nothing that's public.
-- In SHEETS, a name that begins with a dot is skipped, so a sheet can be copied in under one and then renamed. Anything else that can't be read as a sheet is held, including a folder or a link that leads outside.
+- In SHEETS, a name that begins with a dot is skipped, so a sheet can be copied in under one and then renamed. Anything else that can't be read as a sheet is held, including a folder, a link that leads outside, or a file of more than 10 MB.
 - `held.csv` isn't published, and lists only what's in SHEETS now. If publishing fails it's still saved, but without the sheets that differ from a public result, and `corrections.csv` is left as it was.
 - REPORTS can't be inside SHEETS. Runs that share a REPORTS folder take turns.
 - If a page of the public edition is missing or altered, nothing more is published until it's put back.

@@ -4,6 +4,10 @@ import ./election { Election }
 import ./ledger { Ledger }
 import ./sheets { Problem, Return, Revision }
 
+// The spec gives no limit. This is room for 100,000 candidates, and keeps a stray video from using
+// up the memory.
+const max_sheet_bytes = 10_000_000
+
 // A sheet that passed its own checks.
 pub data Arrival { file: Text, station: Text, value: Return }
 
@@ -108,7 +112,10 @@ fn read_sheet(election: Election, folder: Path, file: Str) -> Arrival {
     }
   }
 
-  contents = io.read("{folder}/{file}") catch e { fail Problem.unreadable(e.unquoted()) }
+  contents = io.read("{folder}/{file}", max_sheet_bytes) catch e {
+    fail Problem.unreadable(e.unquoted())
+  }
+
   checked = sheets.check_sheet(election, contents)
   Arrival { file, station: checked.station, value: checked.value }
 }

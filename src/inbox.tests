@@ -55,7 +55,7 @@ test "a file of more than 10 MB is held for its size, whatever is in it" {
   padded = good + " ".repeat(10_000_000 - good.size)
   inbox = inbox_of([("a", padded), ("b", padded + " ")])
   expect inbox.chosen() == ["H1 tally 1"]
-  expect inbox.reasons() == ["b: it can't be read: sheets/b: too large"]
+  expect inbox.reasons() == ["b: it can't be read: sheets/b: it's too large"]
 }
 
 test "a hidden file is skipped, and anything else that isn't a sheet is held" {

@@ -125,6 +125,28 @@ test "held sheets are listed even while the server is down" {
   })
 }
 
+test "a run that can't publish leaves the held list as it should be" {
+  at_the_center(() => {
+    _ = run_tool()
+    write_file("sheets/h1", sheet("H1", 1, 30, 40))
+    write_file("sheets/m1", sheet("M1", 1, 60, 40))
+    _ = run_tool()
+
+    is_server_down = each(true, false)
+    if is_server_down {
+      set_peer("results", :down)
+    } else {
+      write_file("election.json", election_json.replace("Birch", "Beech"))
+    }
+
+    expect run_tool().exit_code == if is_server_down { 3 } else { 2 }
+    expect report_rows("held.csv") == [
+      "h1 | a different revision 1 of H1 is already public",
+      "m1 | it has 101 votes but only 100 ballots were issued",
+    ]
+  })
+}
+
 test "the public and the center are told why each correction was made, in later editions too" {
   at_the_center(() => {
     _ = run_tool()

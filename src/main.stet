@@ -92,6 +92,9 @@ fn save_report(file: Path, text: Str) {
 }
 
 fn run(options: Options) -> u8 {
+  // A run whose input is refused has nothing to say about the sheets.
+  claim if fails Failure(failure) and failure is :bad_input(_) { save_report never called }
+
   server = connect()
   chosen = read_election(options.election.path())
   folder = options.reports.path()

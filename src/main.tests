@@ -639,6 +639,13 @@ fn play(turns: [Turn]) {
             expect run.exit_code is 0 | 1 and Peers.view().goes_on_from(seen[desk])
             seen[desk] = Peers.view()
             backups.push(Peers.files)
+
+            // Whatever is held stays listed while the server is away.
+            listed = read_file("reports{desk}/held.csv")
+            set_peer("results", :status(403))
+            expect run_command("election.json desk{desk} reports{desk}").exit_code == 3
+            expect read_file("reports{desk}/held.csv") == listed
+            set_peer("results", :ok)
           } else {
             expect run.exit_code == 3 and Peers.files == files
             expect read_file("reports{desk}/corrections.csv") == logged

@@ -25,7 +25,7 @@
 - A sheet that differs from the public result, but has its revision, is held.
 - Removing a sheet withdraws nothing that's public.
 - In SHEETS, a name that begins with a dot is skipped, so a sheet can be copied in under one and then renamed. Anything else that can't be read as a sheet is held, including a folder, a link that leads outside, or a file of more than 10 MB.
-- `held.csv` isn't published, and lists only what's in SHEETS now. If publishing fails it's still saved, but without the sheets that differ from a public result, and `corrections.csv` is left as it was.
+- `held.csv` isn't published, and lists only what's in SHEETS now. If the server fails it's still saved, with the desk's last edition standing in for the public one, and `corrections.csv` is left as it was. A run that ends with 2 changes no report.
 - REPORTS can't be inside SHEETS. Runs that share a REPORTS folder take turns.
 - If a page of the public edition is missing or altered, nothing more is published until it's put back.
 - A desk whose REPORTS has no `published.json` takes the server as it finds it, and if the pointer is missing, begins at edition 1.

@@ -98,9 +98,9 @@ pub fn newest_by_station(valid: [Arrival]) -> Map<Text, Return> {
   newest
 }
 
-// Valid sheets that can't be published, because the public has something else under their revision.
-pub fn contradicting(valid: [Arrival], public: Ledger) -> List<Held> {
-  valid.filter(sheet => public.contradicts(sheet.station, sheet.value)).map(sheet => {
+// A valid sheet is held too if the public has something else under its revision.
+pub fn Inbox.held_given(self, public: Ledger) -> List<Held> {
+  @held + @valid.filter(sheet => public.contradicts(sheet.station, sheet.value)).map(sheet => {
     Held { file: sheet.file, problem: :already_public(sheet.station, sheet.value.revision) }
   })
 }

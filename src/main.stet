@@ -106,7 +106,11 @@ fn run(options: Options) -> u8 {
 
   outcome = send(server, chosen, arrived, last_seen) catch failure {
     // The inspectors needn't wait for the server to come back.
-    save_report("{folder}/held.csv", reports.held_list(arrived.held)) catch e { _ = report(e) }
+    if failure is :server(_) {
+      held = if last_seen is some(known) { arrived.held_given(known.record) } else { arrived.held }
+      save_report("{folder}/held.csv", reports.held_list(held)) catch e { _ = report(e) }
+    }
+
     fail failure
   }
 
@@ -116,7 +120,7 @@ fn run(options: Options) -> u8 {
     save_report("{folder}/published.json", json.encode(public))
   }
 
-  held = arrived.held + inbox.contradicting(arrived.valid, public.record)
+  held = arrived.held_given(public.record)
   save_report("{folder}/held.csv", reports.held_list(held))
   save_report("{folder}/corrections.csv", reports.corrections_log(public.record.corrections))
   if held.is_empty() { return 0 }

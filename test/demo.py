@@ -4,6 +4,7 @@ import csv
 import json
 import os
 import shutil
+import signal
 import subprocess
 import sys
 from pathlib import Path
@@ -13,12 +14,10 @@ sys.path.insert(0, str(DEMO))
 import server
 
 
-def publish(sheets, token=server.TOKEN):
+def publish(sheets, token=server.TOKEN, output=None):
     command = [os.environ["PROGRAM"], DEMO / "election.json", sheets, "reports"]
     settings = {"RESULTS_URL": os.environ["URL"], "RESULTS_TOKEN": token}
-    run = subprocess.run(command, env=settings, capture_output=True, text=True, timeout=60)
-    print(run.stdout + run.stderr, end="")
-    return run.returncode
+    return subprocess.run(command, env=settings, stdout=output, timeout=60).returncode
 
 
 def national_votes():
@@ -56,3 +55,11 @@ os.symlink(DEMO / "later" / "h1-recount.json", "sheets/link")
 assert publish("sheets") == 1
 assert national_votes() == {"Ash": 385, "Birch": 405}
 assert [row["file"] for row in report("held.csv")] == ["link", "m1.json", "pipe"]
+
+# The reports are saved even if whatever was reading the output has gone.
+shutil.rmtree("reports")
+reading_end, writing_end = os.pipe()
+os.close(reading_end)
+assert publish(DEMO / "sheets", output=writing_end) == -signal.SIGPIPE
+assert len(report("held.csv")) == 1 and len(report("corrections.csv")) == 2
+assert os.path.exists("reports/published.json")

@@ -95,6 +95,9 @@ fn run(options: Options) -> u8 {
   // A run whose input is refused has nothing to say about the sheets.
   claim if fails Failure(failure) and failure is :bad_input(_) { save_report never called }
 
+  // Printing to a closed pipe ends the program, so the reports come first.
+  claim before save_report(_, _) { Console.print never called }
+
   server = connect()
   chosen = read_election(options.election.path())
   folder = options.reports.path()

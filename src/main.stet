@@ -91,6 +91,15 @@ fn save_report(file: Path, text: Str) {
   io.save(file, text) catch e { fail Failure.no_reports("{e}") }
 }
 
+fn save_reports(folder: Path, held: [inbox.Held], public: Snapshot, last_seen: Snapshot?) {
+  if last_seen?.front != public.front {
+    save_report("{folder}/published.json", json.encode(public))
+  }
+
+  save_report("{folder}/held.csv", reports.held_list(held))
+  save_report("{folder}/corrections.csv", reports.corrections_log(public.record.corrections))
+}
+
 fn run(options: Options) -> u8 {
   // A run whose input is refused has nothing to say about the sheets.
   claim if fails Failure(failure) and failure is :bad_input(_) { save_report never called }
@@ -117,15 +126,13 @@ fn run(options: Options) -> u8 {
     fail failure
   }
 
-  Console.print(summary(outcome))
-  public = outcome.public
-  if last_seen?.front != public.front {
-    save_report("{folder}/published.json", json.encode(public))
+  held = arrived.held_given(outcome.public.record)
+  save_reports(folder, held, outcome.public, last_seen) catch failure {
+    Console.print(summary(outcome))
+    fail failure
   }
 
-  held = arrived.held_given(public.record)
-  save_report("{folder}/held.csv", reports.held_list(held))
-  save_report("{folder}/corrections.csv", reports.corrections_log(public.record.corrections))
+  Console.print(summary(outcome))
   if held.is_empty() { return 0 }
 
   Console.print("Held {held.size.with_noun("sheet", "sheets")} for inspection: see held.csv.")

@@ -59,6 +59,7 @@ link to their districts.
   and, unless it's an annulment, has a figure for just the candidates, adds up and fits within the
   ballots issued. Its station, kind, revision, reason, votes, spoiled ballots and ballots issued
   pass unchanged. Each file in SHEETS, unless its name begins with a dot, ends up valid or held.
+- **The election.** It's read just as its file gives it, with nothing dropped or changed.
 - **Revisions.** Valid sheets that disagree about a revision are held, and of the rest each station's
   highest revision is chosen.
 - **A whole edition.** The pointer is only switched to an edition in which:
@@ -71,9 +72,9 @@ link to their districts.
   is sent on the condition that the pointer hasn't changed since. The edition that it replaces is of
   the same election, down to each name, and all of its results and its log are read back. Each
   station keeps its public result, unless its chosen sheet has a higher revision.
-- **A server that forgets.** An edition is only switched to, or reported, if it's the one in
-  `published.json` or has a higher number, has each of that one's results or a later revision, and
-  begins its log with all of that one's.
+- **A server that forgets.** A run never reports less than `published.json` has: not a lower edition
+  number, an older revision of any station, or a log that lacks any of its entries. Each switch is
+  checked against that copy too.
 - **Corrections.** The new log keeps the public one, and gains exactly one entry for each public
   result that changes, with the result before and after. It's numbered from 1 with no gaps.
 - **Only what changed.** No new page is among those that were listed as public. That the list is
@@ -96,12 +97,13 @@ and has a new ETag.
 ## What's only tested
 
 - That good sheets do get published, and what the command prints and exits with.
-- Handing the sheets from step to step: from their files to the checks, to the search for
-  disagreements, to the choice of a revision, and on to be published.
+- Handing the election and the sheets from step to step: from their files to the checks, to the
+  search for disagreements, to the choice of a revision, and on to be published.
 - The addresses of the pages and the pointer, that only a 404 means that there's no pointer, and
   the time limits and retries.
 - Holding a sheet that differs from the public result under the same revision.
-- Saving `published.json`, and reading it in the next run.
+- Saving `published.json` and reading it in the next run, and noticing that the server has other
+  figures under the same revision, or another edition under the same number.
 - What `held.csv` and `corrections.csv` say, and that runs which share REPORTS take turns.
 
 The whole command runs against a fake server, which reads every edition as the public would, and

@@ -72,7 +72,14 @@ pub fn Election.new(take plan: Plan) -> Election {
   Election { station_ids: Set.of(ids), plan }
 }
 
-pub fn parse(contents: [u8]) -> Election { Election(json.decode_strict<Plan>(contents)) }
+pub fn parse(contents: [u8]) -> Election {
+  // What's proved of the plan is true of the file, since nothing is dropped or changed on the way.
+  claim if succeeds {
+    json.decode_strict<Plan>(contents) returns written and identical(result.plan, written)
+  }
+
+  Election(json.decode_strict<Plan>(contents))
+}
 
 pub fn Election.has_station(self, id: Str) -> Bool {
   claim every listed: Name {

@@ -87,7 +87,8 @@ pub fn read_back(server: Site, plan: Plan, pointer: Pointer?) -> Public {
     }
   }
 
-  // Nor is any result made up.
+  // Nor is any result or correction made up.
+  claim if succeeds and pointer is none { result.record.corrections.is_empty() }
   claim if succeeds {
     every id, latest in result.record.returns {
       any Site.read_page<DistrictPage>(_, _) returned district { shows(district, id, latest) }

@@ -133,6 +133,17 @@ pub fn publish(
     known.leads_to(result.public.front, result.public.record)
   }
 
+  // The code calls `leads_to` too, so this rules out the harm without it.
+  claim if succeeds and last_seen is some(known) {
+    now = result.public
+    now.front.edition >= known.front.edition
+      and now.record.corrections.first_items(known.record.corrections.size)
+        == known.record.corrections
+      and every station, was in known.record.returns {
+        now.record.returns.get(station) is some(shown) and shown.revision >= was.revision
+      }
+  }
+
   // A copy of a switch may still be on its way, so a run only succeeds if it can do no harm.
   claim if succeeds { every_switch_is_superseded() }
 

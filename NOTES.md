@@ -1,10 +1,12 @@
 # Notes
 
 ## Open questions
-- **Can a recount undo an annulment?** The spec doesn't say what makes a revision "the valid" one. Here the highest revision that passes its checks wins, whatever its kind, so it can.
+- **Can a recount undo an annulment?** The spec doesn't say what makes a revision "the valid" one. Here the highest revision that passes its checks wins, whatever its kind, so it can, and so can a tally.
+- **Should a revision that skips numbers be held?** Here it's published. After a mistyped revision such as 20270108, a signed annulment with revision 2 is taken for an old sheet: it's neither published nor held, and the run ends with 0. Holding gaps would catch that, but would also hold a recount that arrives before its tally.
+- **Who vouches for the ballots issued?** Here the sheet itself does, so one that overstates both its votes and its ballots passes. The election file could give each station's number.
 - **Can the election change during the night?** Here it can't: once an edition is public, a run whose election file differs, even by a name, is refused. Moving or dropping a station would change totals with no correction to explain it.
 - **What is the results server?** The spec names no API. Here it's any HTTP file store with conditional PUT, and the pages are JSON, for a site or a broadcaster to draw.
-- **What should happen when the server loses an edition?** Here a desk that has reported it stops until someone puts it back, and doesn't repair the server itself, because another desk may have published a later one. A desk that never saw it can't tell, and carries on from what's left, so rules 4 and 6 then rest on the server.
+- **What should happen when the server loses an edition?** Here a desk that has reported it stops until someone puts it back, and doesn't repair the server itself, because another desk may have published a later one. A desk that never saw it can't tell, and carries on from what's left, so rules 4 and 6 then rest on the server. One lost page stops every desk until it's put back from the server's own backup, though a desk could often make it again from `published.json`.
 
 ## Rules that must always hold
 1. In every public edition, each total is the exact sum of the stations beneath it, and each station is counted once. Every figure is shown under its own station's, district's or region's name.

@@ -176,6 +176,9 @@ pub fn publish(
     var record = earlier
     record.enter_all(newest, number)
 
+    // Without this step, the claim about each switch needs the prover's longer search.
+    prove if last_seen is some(known) { record.keeps_all_of(known.record) }
+
     edition = pages.lay_out(plan, record, number, links)
     public = Snapshot { front: edition.front, record }
     outcome = Outcome { public, uploaded: edition.new_pages.size }
